@@ -1,0 +1,111 @@
+// A delta spells a row in terms of an anchor. It's a run of steps, and each step is:
+//
+//     varint: the size of the new text
+//     the new text
+//     varint: where in the anchor to copy from
+//     varint: how many bytes to copy
+import leb128
+
+// The shortest match that's worth a step, and the size of the pieces that are looked up.
+const min_match = 8
+
+data Step { new_text: [u8], from: Size, size: Size }
+
+fn put_step(edit delta: List<u8>, step: Step) {
+  leb128.put(edit delta, u64(step.new_text.size))
+  delta.extend(step.new_text)
+  leb128.put(edit delta, u64(step.from))
+  leb128.put(edit delta, u64(step.size))
+}
+
+// Returns the number at the start of `input`, and the bytes after it.
+fn read_size(input: [u8]) -> (Size, [u8])? {
+  var at = 0
+  number = try leb128.read(input, edit at)
+  (try Size.of(number), input[at..])
+}
+
+// Returns the step at the start of `delta`, and the bytes after it.
+fn read_step(delta: [u8]) -> (Step, [u8])? {
+  (text_size, text_onward) = try read_size(delta)
+  if text_size > text_onward.size { return none }
+  (from, size_onward) = try read_size(text_onward[text_size..])
+  (size, rest) = try read_size(size_onward)
+  (Step { new_text: text_onward[..text_size], from, size }, rest)
+}
+
+// Returns the row that `delta` spells, or none if it isn't a delta from this anchor.
+pub fn apply(anchor: [u8], delta: [u8]) -> List<u8>? {
+  var row = List<u8>(), rest = delta
+  while not rest.is_empty() {
+    (step, after_step) = try read_step(rest)
+    if step.from + step.size > anchor.size { return none }
+    row.extend(step.new_text)
+    row.extend(anchor[step.from..step.from + step.size])
+    rest = after_step
+  }
+
+  row
+}
+
+// An anchor that's ready to have many rows compared with it.
+pub type Encoder {
+  pub readonly anchor: [u8],
+  // For each hash, where the anchor first has a piece with that hash. These are only guesses, so
+  // a collision or an unused slot costs space and never changes a row.
+  positions: List<Size>,
+}
+
+fn slot_of(text: [u8], at: Size, slot_count: Size) -> Size {
+  Int((text.load_le64(at) *% 0x9e37_79b9_7f4a_7c15) >> 32) & (slot_count - 1)
+}
+
+pub fn Encoder.new(anchor: [u8]) -> Encoder {
+  var positions = List<Size>.filled(2 << anchor.size.bit_width(), 0)
+  for at in reverse 0..anchor.size - min_match + 1 {
+    positions[slot_of(anchor, at, positions.size)] = at
+  }
+
+  Encoder { anchor, positions }
+}
+
+data Match { from: Size, size: Size }
+
+fn match_at(anchor: [u8], from: Size, text: [u8]) -> Match {
+  if from > anchor.size { return Match { from: 0, size: 0 } }
+  Match { from, size: anchor[from..].common_prefix(text).size }
+}
+
+// Looks in the anchor for the start of `text`: at `expected`, and where the hash table points.
+fn Encoder.find(self, text: [u8], expected: Size) -> Match {
+  require text.size >= min_match
+
+  in_line = match_at(@anchor, expected, text)
+  moved = match_at(@anchor, @positions[slot_of(text, 0, @positions.size)], text)
+  if moved.size > in_line.size { moved } else { in_line }
+}
+
+// Returns a delta that spells `row`.
+pub fn Encoder.encode(self, row: [u8]) -> List<u8> {
+  // `expected` is where the anchor would be if the new text replaced just as many bytes. Trying it
+  // keeps the two in line when the anchor repeats itself.
+  var delta = List<u8>(), done = 0, at = 0, expected = 0
+  while at + min_match <= row.size {
+    found = @find(row[at..], expected)
+    if found.size >= min_match {
+      put_step(edit delta, Step { new_text: row[done..at], from: found.from, size: found.size })
+      at += found.size
+      done = at
+      expected = found.from + found.size
+    } else {
+      at += 1
+      expected += 1
+    }
+  }
+
+  if done < row.size {
+    put_step(edit delta, Step { new_text: row[done..], from: 0, size: 0 })
+  }
+
+  delta
+}
