@@ -1,0 +1,167 @@
+// A file of numbered pages, whose changes are made all together or not at all.
+//
+// A store is a folder with the file `pages` in it. Changes wait in memory until `commit`, which
+// saves the pages' old contents as `journal`, writes the new ones in place, and removes the
+// journal. That removal is the moment at which the change happens: as long as a journal is there,
+// readers take its pages in place of the file's, and the next writer puts them back.
+import bytes { Bytes }
+import crc
+import io
+import ./damage { Damaged }
+
+pub const page_size = 4096
+const checksum_size = 4
+
+// What a page holds, apart from its checksum.
+pub const body_size = page_size - checksum_size
+
+pub type Access = read_only | writable
+pub type FolderProblem = no_store | already_a_store
+
+// The file as it was before a change: its size, and the pages that the change overwrites.
+data Journal { page_count: Size, originals: Map<Size, List<u8>> = Map() }
+Journal is Bytes
+
+pub type PageFile {
+  folder: Path,
+  lock: io.Lock,
+  file: io.File,
+  // What the file holds as of the last commit. For a reader, that includes a journal's pages.
+  committed: Journal,
+  changed: Map<Size, List<u8>> = Map(),
+  pub readonly page_count: Size,
+}
+
+// The checksum covers the page's number too, so a page that's in the wrong place is noticed.
+fn checksum(number: Size, body: [u8]) -> u32 {
+  crc.crc32c(crc.crc32c(0, u64(number).le_bytes()), body)
+}
+
+fn sealed(number: Size, body: [u8]) -> List<u8> {
+  require body.size <= body_size
+
+  var page = copy body
+  page.grow_to(body_size, 0)
+  page.put_le32(checksum(number, page))
+  page
+}
+
+fn encode_journal(journal: Journal) -> List<u8> {
+  var saved = bytes.encode(journal)
+  saved.put_le32(crc.crc32c(0, saved))
+  saved
+}
+
+fn decode_journal(saved: [u8]) -> Journal? {
+  end = saved.size - checksum_size
+  if end < 0 or saved.load_le32(end) != crc.crc32c(0, saved[..end]) { return none }
+  journal = try bytes.try_decode<Journal>(saved[..end])
+  if journal.originals.any(
+    (number, page) => number >= journal.page_count or page.size != page_size
+  ) {
+    return none
+  }
+
+  journal
+}
+
+fn read_journal(folder: Path) -> Journal? {
+  saved = io.read("{folder}/journal") catch io.Error { reason: :missing, .. } { return none }
+  decode_journal(saved) else fail Damaged { problem: "the journal can't be read" }
+}
+
+// Makes a store whose first pages have these bodies.
+pub fn create(folder: Path, bodies: [List<u8>]) {
+  io.make_folders(folder)
+  _lock = io.lock("{folder}/")
+
+  // A journal that has lost its file would be rolled back into the new one.
+  if io.exists("{folder}/pages") or io.exists("{folder}/journal") {
+    fail FolderProblem.already_a_store
+  }
+
+  var contents = List<u8>()
+  for number, body in bodies { contents.append(sealed(number, body)) }
+  io.save("{folder}/pages", contents)
+}
+
+// Waits for its turn. Readers share the store, and a writer has it alone.
+pub fn open(folder: Path, access: Access) -> PageFile {
+  if not io.exists("{folder}/pages") { fail FolderProblem.no_store }
+  lock = io.lock("{folder}/", shared: access is :read_only)
+  file = if access is :read_only { io.open("{folder}/pages") } else { open_to_write(folder) }
+  size = file.size()
+  var committed = Journal { page_count: size / page_size }
+  if read_journal(folder) is some(journal) {
+    if journal.page_count > size / page_size { fail Damaged { problem: "the file is cut short" } }
+    committed.page_count = journal.page_count
+    match access {
+      :read_only => committed.originals = journal.originals
+      :writable => roll_back(folder, file, journal)
+    }
+  }
+
+  PageFile { folder, lock, file, page_count: committed.page_count, committed }
+}
+
+fn open_to_write(folder: Path) -> io.File {
+  // A writer that was killed may have made or removed the journal without syncing the folder.
+  io.sync(folder)
+  io.open_to_write("{folder}/pages", create: false)
+}
+
+fn roll_back(folder: Path, file: io.File, journal: Journal) {
+  file.resize(journal.page_count * page_size)
+  write_pages(file, journal.originals)
+  io.remove("{folder}/journal")
+}
+
+fn write_pages(file: io.File, pages: Map<Size, List<u8>>) {
+  for number in pages.keys().sorted() { file.write_at(number * page_size, pages[number]) }
+  file.sync()
+}
+
+fn PageFile.committed_page(self, number: Size) -> List<u8> {
+  if @committed.originals.get(number) is some(page) { return page }
+  @file.read_exact(number * page_size, page_size)
+    else fail Damaged { problem: "the file is cut short" }
+}
+
+// Returns a page's body, padded with zeros.
+pub fn PageFile.read(self, number: Size) -> List<u8> {
+  if number >= @page_count { fail Damaged { problem: "page {number} is missing" } }
+  if @changed.get(number) is some(page) { return page[..body_size] }
+
+  var page = @committed_page(number)
+  if page.load_le32(body_size) != checksum(number, page[..body_size]) {
+    fail Damaged { problem: "page {number} fails its checksum" }
+  }
+
+  page.truncate(body_size)
+  page
+}
+
+// Replaces a page, or adds one just past the end.
+pub fn PageFile.write(edit self, number: Size, body: [u8]) {
+  require number <= @page_count, body.size <= body_size
+
+  @changed[number] = sealed(number, body)
+  if number == @page_count { @page_count += 1 }
+}
+
+// Makes the changes durable, and lets the next command have its turn.
+pub fn PageFile.commit(take self) {
+  var journal = Journal { page_count: @committed.page_count }
+  for number, page in @changed {
+    if number >= journal.page_count { continue }
+    original = @committed_page(number)
+    if original != page { journal.originals[number] = original }
+  }
+
+  @changed.retain((number, _) => number >= journal.page_count or journal.originals.has(number))
+  if @changed.is_empty() { return }
+
+  io.save("{@folder}/journal", encode_journal(journal))
+  write_pages(@file, @changed)
+  io.remove("{@folder}/journal")
+}

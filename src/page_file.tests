@@ -1,0 +1,70 @@
+import io
+import system { FakeDisk }
+
+with Fs, Disk, FileInfo, FileControl = FakeDisk.new()
+
+fn create_store() { create("store", ["a".bytes, "b".bytes]) }
+
+// The first byte of each page.
+fn initials(access: Access) -> Text {
+  pages = open("store", access)
+  List.filled_by(pages.page_count, number => pages.read(number)[0]).utf8_lossy()
+}
+
+fn change_store() {
+  var pages = open("store", :writable)
+  for number, body in ["A", "B", "C"] { pages.write(number, body) }
+  pages.commit()
+}
+
+test "a change is seen at once by its writer, and by others after its commit" {
+  create_store()
+  var pages = open("store", :writable)
+  pages.write(1, "x")
+  expect pages.read(1).starts_with("x\0")
+  _ = take pages
+  expect initials(:read_only) == "ab"
+
+  change_store()
+  expect initials(:read_only) == "ABC"
+  expect not io.exists("store/journal")
+}
+
+test "a store has to be made, and only once" {
+  expect initials(:writable) fails FolderProblem.no_store
+  create_store()
+  expect create_store() fails FolderProblem.already_a_store
+}
+
+test "a power cut at any point leaves the old pages or the new ones" {
+  create_store()
+  Disk.power_loss_after = each(0..16)
+  var is_done = true
+  change_store() catch _ { is_done = false }
+  Disk.restart(each(0..10))
+
+  seen = initials(:read_only)
+  expect seen == "ABC" or (seen == "ab" and not is_done)
+  expect initials(:writable) == seen
+  expect not io.exists("store/journal") and initials(:read_only) == seen
+}
+
+test "a page that's altered or out of place is damage" {
+  create_store()
+  good = io.read("store/pages")
+  at = each(0, 100, page_size - 1, page_size)
+  Fs.files["store/pages"][at] ^= 1
+  expect initials(:read_only) fails Damaged { .. }
+
+  Fs.files["store/pages"] = good[page_size..] + good[..page_size]
+  expect initials(:read_only) fails Damaged { problem: "page 0 fails its checksum" }
+}
+
+test "a damaged journal isn't rolled back" {
+  create_store()
+  var saved = encode_journal(Journal { page_count: 1 })
+  saved[each(0..saved.size)] ^= 2
+  io.save("store/journal", saved)
+  expect initials(:writable) fails Damaged { problem: "the journal can't be read" }
+  expect io.read("store/pages").size == 2 * page_size
+}
