@@ -1,0 +1,64 @@
+import bytes
+import random
+import system { FakeDisk }
+
+with Fs, Disk, FileInfo, FileControl = FakeDisk.new()
+
+const root = 1
+
+fn new_trees() -> Trees {
+  create("store", 2)
+  open("store", :writable)
+}
+
+fn reopened(take trees: Trees) -> Trees {
+  trees.commit()
+  open("store", :writable)
+}
+
+fn sorted_entries(model: Map<List<u8>, List<u8>>) -> List<Entry> {
+  model.keys().sorted().map(key => Entry { key, value: model[key] })
+}
+
+// Long keys make a deep tree out of few entries, and some are longer than a page.
+fn long_key(n: Int) -> List<u8> {
+  "{n}-{"k".repeat(if n % 29 == 0 { 5000 } else { 700 })}".bytes
+}
+
+test "a tree agrees with a map" (seed: u8) {
+  var rng = random.new(u64(seed)), trees = new_trees(), model = Map<List<u8>, List<u8>>()
+  for turn in 0..200 {
+    key = long_key(rng.below(120))
+    expect trees.get(root, key) == model.get(key)
+    model[key] = List.filled([0, 5, 300, 2500, 9000][rng.below(5)], u8.wrap(turn))
+    trees.put(root, key, model[key])
+    if turn % 70 == 69 { trees = reopened(trees) }
+  }
+
+  trees = reopened(trees)
+  all = sorted_entries(model)
+  expect trees.scan(root, "") == all
+  for prefix in ["1", "11", "5-", "x"] {
+    matching = all.filter(entry => entry.key.starts_with(prefix))
+    expect trees.scan(root, prefix) == matching
+    expect trees.scan(root, prefix, 3) == matching.first_items(3)
+  }
+
+  expect trees.nodes[root].height >= 2
+  expect trees.scan(2, "").is_empty()
+}
+
+test "keys that come in order fill their pages" {
+  var trees = new_trees()
+  for n in 0..1000 { trees.put(root, n.zero_pad(8), List.filled(89, 0)) }
+
+  // Forty of these entries fit in a page. The header and the two roots take three more.
+  expect reopened(trees).chains.page_count() == 25 + 3
+}
+
+test "a branch that points back up is damage" {
+  var trees = new_trees()
+  circle = Node { height: 1, entries: [branch_entry("", root), branch_entry("m", root)] }
+  trees.chains.write(root, bytes.encode(circle))
+  expect trees.get(root, "a") fails Damaged { problem: "the node at page 1 is malformed" }
+}
