@@ -36,6 +36,8 @@ fn Node.min_entries(self) -> Size {
 
 fn Node.needs_split(self) -> Bool { @entries.size >= 2 * @min_entries() and @size() > page_room }
 
+fn Node.is_short(self) -> Bool { @entries.size < @min_entries() }
+
 fn Node.middle(self) -> Size {
   half = @size() / 2
   var at = 0, size = 0
@@ -89,6 +91,12 @@ fn Trees.add_node(edit self, take node: Node) -> Size {
   @nodes[page] = node
   @changed.add(page)
   page
+}
+
+fn Trees.remove_node(edit self, page: Size) -> Node {
+  @chains.free(page)
+  _ = @changed.swap_remove(page)
+  @nodes.swap_remove(page) else panic("a node is loaded before it's removed")
 }
 
 // Returns the child of a branch that would hold `key`.
@@ -162,10 +170,19 @@ pub fn Trees.put(edit self, root: Size, key: [u8], take value: List<u8>) {
   @rebalance(root, branches, is_append)
 }
 
+pub fn Trees.remove(edit self, root: Size, key: [u8]) {
+  (branches, leaf) = @descend(root, key)
+  if not @has_key_at(leaf, key) { return }
+  _ = @nodes[leaf.page].entries.remove(leaf.index)
+  @changed.add(leaf.page)
+  @rebalance(root, branches, false)
+}
+
 // Restores the nodes' sizes after a change to the leaf below these branches.
 fn Trees.rebalance(edit self, root: Size, branches: [Stop], is_append: Bool) {
   for parent in reverse branches {
-    _ = @split(parent.page, parent.index, is_append)
+    last = @split(parent.page, parent.index, is_append)
+    @merge_if_small(parent.page, last)
     if not @changed.has(parent.page) { return }
   }
 
@@ -174,6 +191,11 @@ fn Trees.rebalance(edit self, root: Size, branches: [Stop], is_append: Bool) {
     child = @add_node(replace(edit @nodes[root], Node { height }))
     @nodes[root].entries.push(branch_entry("", child))
     _ = @split(root, 0, is_append)
+  }
+
+  while @nodes[root].height > 0 and @nodes[root].is_short() {
+    only_child = @remove_node(@child(root, 0))
+    @nodes[root] = only_child
   }
 }
 
@@ -199,4 +221,53 @@ fn Trees.split(edit self, parent: Size, index: Size, is_append: Bool) -> Size {
 
   last_of_left = @split(parent, index, false)
   @split(parent, last_of_left + 1, false)
+}
+
+// Joins a branch's child to its neighbor if it has too few entries, or if it's small and they fit
+// in one page. A branch always keeps its first entry, which has its own lowest key.
+fn Trees.merge_if_small(edit self, parent: Size, index: Size) {
+  page = @child(parent, index)
+  must_merge = @nodes[page].is_short()
+  if not must_merge and @nodes[page].size() > page_room / 4 { return }
+
+  left_index = min(index, @nodes[parent].entries.size - 2)
+  left = @child(parent, left_index)
+  right = @child(parent, left_index + 1)
+  if not must_merge and @nodes[left].size() + @nodes[right].size() > page_room { return }
+
+  moved = @remove_node(right).entries
+  @nodes[left].entries.append(moved)
+  _ = @nodes[parent].entries.remove(left_index + 1)
+  @changed.extend([parent, left])
+  _ = @split(parent, left_index, false)
+}
+
+// Fails unless these trees' keys are in order, and each page is either free or in just one node.
+pub fn Trees.check(edit self, roots: [Size]) {
+  var pages = @chains.free_pages()
+  for root in roots {
+    @load(root)
+    @check_node(root, "", none, edit pages)
+  }
+
+  if pages.sorted() != List<Size>.filled_by(@chains.page_count() - 1, i => i + 1) {
+    fail Damaged { problem: "a page is lost, or is used twice" }
+  }
+}
+
+// The node's keys have to be at least `low`, and below `high`.
+fn Trees.check_node(edit self, page: Size, low: [u8], high: [u8]?, edit pages: List<Size>) {
+  pages.append(@chains.pages_of(page))
+  keys = @nodes[page].entries.map(entry => copy entry.key)
+  for i, key in keys {
+    if key.less(low) or (high is some(end) and not key.less(end)) { fail bad_node(page) }
+    if i > 0 and not keys[i - 1].less(key) { fail bad_node(page) }
+  }
+
+  if @nodes[page].height == 0 { return }
+  if keys[0] != low { fail bad_node(page) }
+  for i, key in keys {
+    end: [u8]? = if i + 1 < keys.size { keys[i + 1] } else { high }
+    @check_node(@child(page, i), key, end, edit pages)
+  }
 }

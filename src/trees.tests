@@ -30,8 +30,14 @@ test "a tree agrees with a map" (seed: u8) {
   for turn in 0..200 {
     key = long_key(rng.below(120))
     expect trees.get(root, key) == model.get(key)
-    model[key] = List.filled([0, 5, 300, 2500, 9000][rng.below(5)], u8.wrap(turn))
-    trees.put(root, key, model[key])
+    if rng.below(4) == 0 {
+      _ = model.swap_remove(key)
+      trees.remove(root, key)
+    } else {
+      model[key] = List.filled([0, 5, 300, 2500, 9000][rng.below(5)], u8.wrap(turn))
+      trees.put(root, key, model[key])
+    }
+
     if turn % 70 == 69 { trees = reopened(trees) }
   }
 
@@ -46,6 +52,20 @@ test "a tree agrees with a map" (seed: u8) {
 
   expect trees.nodes[root].height >= 2
   expect trees.scan(2, "").is_empty()
+  expect trees.check([root, 2]) succeeds
+
+  // Emptying the tree gives back every page but the header and the roots.
+  var keys = model.keys()
+  rng.shuffle(edit keys)
+  for i, key in keys {
+    expect trees.get(root, key) == model[key]
+    trees.remove(root, key)
+    if i % 25 == 0 { trees.check([root, 2]) }
+  }
+
+  trees = reopened(trees)
+  expect trees.scan(root, "").is_empty()
+  expect trees.chains.free_pages().size == trees.chains.page_count() - 3
 }
 
 test "keys that come in order fill their pages" {
@@ -61,4 +81,19 @@ test "a branch that points back up is damage" {
   circle = Node { height: 1, entries: [branch_entry("", root), branch_entry("m", root)] }
   trees.chains.write(root, bytes.encode(circle))
   expect trees.get(root, "a") fails Damaged { problem: "the node at page 1 is malformed" }
+}
+
+test "small entries that arrive backward after a large one share pages" {
+  var trees = new_trees()
+  trees.put(root, "a", List.filled(page_room, 0))
+  for n in reverse 0..100 { trees.put(root, "b{n.zero_pad(2)}", []) }
+  expect trees.nodes[root].entries.size == 2
+}
+
+test "the check finds keys that are out of order, and pages that are lost" {
+  var trees = new_trees()
+  for key in ["a", "b"] { trees.put(root, key, []) }
+  expect trees.check([root]) fails Damaged { problem: "a page is lost, or is used twice" }
+  trees.nodes[root].entries.reverse()
+  expect trees.check([root, 2]) fails Damaged { problem: "the node at page 1 is malformed" }
 }
