@@ -1,0 +1,98 @@
+// The records that a store is made of, and the trees that hold them.
+import bytes { Bytes }
+import ./damage { Damaged }
+import ./page_file { Access }
+import ./trees { Trees }
+
+pub type Key = Text where is_key(it)
+
+fn is_key(text: Str) -> Bool {
+  text.size > 0 and text.bytes.all(byte => byte >= ' ' and byte != 0x7f)
+}
+
+pub const key_rule = "a key is UTF-8 text that isn't empty, and has no control characters"
+
+pub fn parse_key(name: [u8]) -> Key? { Key.of(copy (try name.utf8())) }
+
+// An id is never used twice.
+pub type AnchorId = Size
+
+// A full text, and the row that it belongs to.
+pub data Anchor { text: List<u8>, owner: Key? }
+Anchor is Bytes
+
+// What's stored under a row's key.
+pub data Row { anchor: AnchorId }
+Row is Bytes
+
+// A tree's position here is part of the file's format.
+table Tree {
+  rows      // a key, and its Row
+  anchors   // an id, and its Anchor
+  counters  // the next id
+}
+
+fn Tree.root(self) -> Size { Int(self) + 1 }
+
+const next_id_key = "next anchor"
+
+pub type Records { trees: Trees }
+
+pub fn create(folder: Path) { trees.create(folder, Tree.all.size) }
+
+pub fn open(folder: Path, access: Access) -> Records {
+  Records { trees: trees.open(folder, access) }
+}
+
+pub fn Records.commit(take self) { (take @trees).commit() }
+
+// The number of bytes, and then the bytes. Such keys sort as their ids do, and none starts another.
+fn id_key(id: AnchorId) -> List<u8> {
+  size = id.bit_width().ceil_div(8)
+  concat([[u8(size)], u64(id).be_bytes()[8 - size..]])
+}
+
+fn unreadable(tree: Tree) -> Damaged {
+  Damaged { problem: "a record of the {tree.name} is malformed" }
+}
+
+fn decode<T: Bytes<bytes.Anywhere>>(tree: Tree, saved: [u8]) -> T {
+  bytes.try_decode<T>(saved) else fail unreadable(tree)
+}
+
+fn Records.get<T: Bytes<bytes.Anywhere> + Owned>(edit self, tree: Tree, key: [u8]) -> T? {
+  decode<T>(tree, try @trees.get(tree.root(), key))
+}
+
+fn Records.put<T: Bytes<bytes.Anywhere>>(edit self, tree: Tree, key: [u8], record: T) {
+  @trees.put(tree.root(), key, bytes.encode(record))
+}
+
+pub fn Records.row(edit self, key: Key) -> Row? { @get<Row>(:rows, key) }
+
+pub fn Records.put_row(edit self, key: Key, row: Row) { @put(:rows, key, row) }
+
+pub fn Records.remove_row(edit self, key: Key) { @trees.remove(Tree.rows.root(), key) }
+
+// In the order of their keys.
+pub fn Records.all_rows(edit self) -> List<(Key, Row)> {
+  @trees.scan(Tree.rows.root(), "").map(entry => {
+    key = parse_key(entry.key) else fail unreadable(:rows)
+    (key, decode<Row>(:rows, entry.value))
+  })
+}
+
+pub fn Records.anchor(edit self, id: AnchorId) -> Anchor {
+  @get<Anchor>(:anchors, id_key(id)) else fail Damaged { problem: "anchor {id} is missing" }
+}
+
+pub fn Records.add_anchor(edit self, anchor: Anchor) -> AnchorId {
+  id = @get<AnchorId>(:counters, next_id_key) else 1
+  @put(:counters, next_id_key, id + 1)
+  @put(:anchors, id_key(id), anchor)
+  id
+}
+
+pub fn Records.remove_anchor(edit self, id: AnchorId) {
+  @trees.remove(Tree.anchors.root(), id_key(id))
+}
