@@ -3,6 +3,7 @@ import cli
 import io
 import system
 import ./damage { Damaged }
+import ./lines { BadLine }
 import ./page_file { FolderProblem }
 import ./records { Key, Records }
 import ./store
@@ -14,10 +15,12 @@ data Options {
 }
 
 type Command =
-  | init                        // make an empty store
-  | put(key: Text, row: Text?)  // add or replace a row, from standard input if ROW is left out
-  | get(key: Text)              // print a row exactly, with no newline added
-  | remove(key: Text)           // remove a row
+  | init                           // make an empty store
+  | put(key: Text, row: Text?)     // add or replace a row, from standard input if ROW is left out
+  | get(key: Text)                 // print a row exactly, with no newline added
+  | remove(key: Text)              // remove a row
+  | import(file: cli.FileOrDash?)  // put each line's KEY<tab>ROW, all of them or none
+  | export                         // print every row, as import reads them
 
 Options is cli.Cli { store as "STORE", command as "COMMAND" }
 
@@ -70,6 +73,21 @@ fn run(folder: Path, command: Command) -> List<u8> {
         ""
       })
     }
+    :import(file) => {
+      rows = lines.parse(io.reader_or_stdin(file?.path()).read_all())
+      change(folder, (edit opened) => {
+        for row in rows { store.put(edit opened, row.key, row.text) }
+        "imported {rows.size.with_noun("row", "rows")}\n"
+      })
+    }
+    :export => inspect(folder, (edit opened) => {
+      var out = List<u8>()
+      for (key, row) in opened.all_rows() {
+        lines.write(edit out, key, store.text_of(edit opened, row))
+      }
+
+      out
+    })
   }
 }
 
@@ -91,6 +109,7 @@ fn main() -> u8 {
     return match e {
       Refusal(:no_such_row(key)) => complain(:no_such_row, "there's no row {key}")
       Refusal(:bad_key) => complain(:bad_request, records.key_rule)
+      BadLine(line) => complain(:bad_request, "line {line.number}: {line.problem.message}")
       FolderProblem(:no_store) =>
         complain(:bad_request, "{name} isn't a store, but `init` makes one")
       FolderProblem(:already_a_store) => complain(:bad_request, "{name} is already a store")

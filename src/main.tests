@@ -38,6 +38,18 @@ test "a row can be added, replaced, read and removed" with scenarios {
   })
 }
 
+test "rows are imported together, and exported in order" with scenarios {
+  with_store(() => {
+    write_file("in", "b\told\na\tone\nb\ttwo\n")
+    expect output_of("import in") == "imported 3 rows\n"
+    expect output_of("import", "\tc\tMQoy\n") == "imported 1 row\n"
+    expect run_command("s import", "a\tchanged\nd\n")
+      == refused(2, "line 2: expected a key, a tab and a row")
+    expect run_command("s import nowhere") == refused(4, "\"nowhere\": no such file or folder")
+    expect output_of("export") == "a\tone\nb\ttwo\n\tc\tMQoy\n"
+  })
+}
+
 test "each kind of failure has its exit code" with scenarios {
   with_store(() => {
     expect run_command("s init") == refused(2, "s is already a store")
@@ -64,7 +76,7 @@ test "a reader that goes away ends the tool with 141" with scenarios {
 test "whatever fails, a row that grows the file is there or isn't" with scenarios {
   with_store(() => {
     _ = output_of("put a one")
-    check_all_or_nothing("s put b", "0123456789".repeat(900), reads: ["s get a", "s get b"])
+    check_all_or_nothing("s put b", "0123456789".repeat(900), reads: ["s export"])
   })
 }
 
@@ -72,7 +84,8 @@ table Concurrent | arguments: Str {
   add            | "s put b two"
   replace        | "s put a three"
   remove         | "s remove a"
-  read           | "s get a"
+  import         | "s import in"
+  read           | "s export"
 }
 
 test "two commands at once act as if one ran after the other" (
@@ -81,6 +94,7 @@ test "two commands at once act as if one ran after the other" (
 ) with scenarios {
   with_store(() => {
     _ = output_of("put a one")
-    check_concurrent(first.arguments, second.arguments, reads: ["s get a", "s get b"])
+    write_file("in", "a\tfour\nb\tfive\n")
+    check_concurrent(first.arguments, second.arguments, reads: ["s export"])
   })
 }

@@ -6,8 +6,12 @@ import ./trees { Trees }
 
 pub type Key = Text where is_key(it)
 
+pub const byte_order_mark = "\u{feff}"
+
 fn is_key(text: Str) -> Bool {
-  text.size > 0 and text.bytes.all(byte => byte >= ' ' and byte != 0x7f)
+  text.size > 0
+    and not text.starts_with(byte_order_mark)
+    and text.bytes.all(byte => byte >= ' ' and byte != 0x7f)
 }
 
 pub const key_rule = "a key is UTF-8 text that isn't empty, and has no control characters"

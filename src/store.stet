@@ -3,8 +3,10 @@ import ./records { Anchor, Key, Records, Row }
 
 pub fn get(edit records: Records, key: Key) -> List<u8>? {
   row = try records.row(key)
-  records.anchor(row.anchor).text
+  text_of(edit records, row)
 }
+
+pub fn text_of(edit records: Records, row: Row) -> List<u8> { records.anchor(row.anchor).text }
 
 pub fn put(edit records: Records, key: Key, text: [u8]) {
   if get(edit records, key) == text { return }

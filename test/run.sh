@@ -36,3 +36,11 @@ expect_text err 'a key is UTF-8'
 
 expect_exit 0 "$PROGRAM" --help
 expect_text out usage
+
+# Neither end of this pipe waits for the other's lock, though it holds more than a pipe can.
+seq 20000 | sed 's/.*/&\trow &/' > in
+expect_exit 0 "$PROGRAM" s import in
+"$PROGRAM" s export | sed 's/row/line/' | "$PROGRAM" s import > out
+expect_text out 'imported 20,002 rows'
+expect_exit 0 "$PROGRAM" s get 777
+expect_text out 'line 777'

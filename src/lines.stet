@@ -1,0 +1,49 @@
+// The text that `import` reads and `export` writes. Each row is a line, in one of two forms:
+//
+//     KEY <tab> ROW
+//     <tab> KEY <tab> ROW in base64      for a row with a line feed in it
+//
+// Nothing is escaped, so backslashes, tabs and carriage returns in a row stand for themselves.
+import codec
+import ./records { Key }
+
+pub data Line { key: Key, text: List<u8> }
+
+pub table Problem | message: Str {
+  no_tab          | "expected a key, a tab and a row"
+  bad_key         | records.key_rule
+  bad_base64      | "a line that starts with a tab needs its row in base64"
+}
+
+pub data BadLine { number: Size, problem: Problem }
+
+pub fn write(edit out: List<u8>, key: Key, text: [u8]) {
+  if text.has('\n') {
+    out.extend("\t{key}\t{codec.base64(text)}\n")
+  } else {
+    out.extend("{key}\t")
+    out.extend(text)
+    out.push('\n')
+  }
+}
+
+fn parse_line(line: [u8]) -> Line {
+  is_base64 = line.starts_with("\t")
+  (name, some(row)) = line[Int(is_base64)..].cut('\t') else fail Problem.no_tab
+  key = records.parse_key(name) else fail Problem.bad_key
+  if not is_base64 { return Line { key, text: row } }
+  Line { key, text: codec.from_base64(row) else fail Problem.bad_base64 }
+}
+
+// Spreadsheets start their files with a byte-order mark, which is dropped.
+pub fn parse(input: [u8]) -> List<Line> {
+  var parsed = List<Line>(), rest = input.strip_prefix(records.byte_order_mark) else input
+  while not rest.is_empty() {
+    (line, after) = rest.cut('\n')
+    number = parsed.size + 1
+    parsed.push(parse_line(line) catch problem { fail BadLine { number, problem } })
+    rest = after else []
+  }
+
+  parsed
+}

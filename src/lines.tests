@@ -1,0 +1,21 @@
+test "what's written reads back" (rows: List<Line>) {
+  var out = List<u8>()
+  for row in rows { write(edit out, row.key, row.text) }
+  expect parse(out) == rows
+}
+
+test "a row is taken as it stands" {
+  expect parse("\u{feff}a\tx\\n\ty\r\nb\t\n\tc\tMQoy\nd\tlast") == [
+    Line { key: "a", text: "x\\n\ty\r".bytes },
+    Line { key: "b", text: [] },
+    Line { key: "c", text: "1\n2".bytes },
+    Line { key: "d", text: "last".bytes },
+  ]
+}
+
+test "a bad line is named" {
+  expect parse("a\tx\n\nb\ty") fails BadLine { number: 2, problem: :no_tab }
+  expect parse("\t\tx") fails BadLine { number: 1, problem: :bad_key }
+  expect parse("a\tx\n\u{feff}b\ty") fails BadLine { number: 2, problem: :bad_key }
+  expect parse("\ta\t!") fails BadLine { number: 1, problem: :bad_base64 }
+}
