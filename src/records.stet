@@ -2,6 +2,7 @@
 import bytes { Bytes }
 import ./damage { Damaged }
 import ./page_file { Access }
+import ./samples { Sample }
 import ./trees { Trees }
 
 pub type Key = Text where is_key(it)
@@ -21,19 +22,31 @@ pub fn parse_key(name: [u8]) -> Key? { Key.of(copy (try name.utf8())) }
 // An id is never used twice.
 pub type AnchorId = Size
 
-// A full text, and the row that it belongs to.
+// A full text, and the row that it belongs to. One with no owner is a hidden copy. An anchor is
+// never a difference itself, so a row is made of its own record and one anchor.
 pub data Anchor { text: List<u8>, owner: Key? }
 Anchor is Bytes
 
 // What's stored under a row's key.
-pub data Row { anchor: AnchorId }
+pub type Row =
+  | whole(AnchorId)                        // it owns this anchor
+  | difference(AnchorId, delta: List<u8>)  // it's a dependent of this anchor
+
 Row is Bytes
+
+pub fn Row.anchor_id(self) -> AnchorId {
+  match self {
+    :whole(id) | :difference(id, _) => id
+  }
+}
 
 // A tree's position here is part of the file's format.
 table Tree {
-  rows      // a key, and its Row
-  anchors   // an id, and its Anchor
-  counters  // the next id
+  rows        // a key, and its Row
+  anchors     // an id, and its Anchor
+  dependents  // an id followed by the key of one of its dependents
+  samples     // a sample followed by the id of an anchor that has it
+  counters    // the next id
 }
 
 fn Tree.root(self) -> Size { Int(self) + 1 }
@@ -56,6 +69,17 @@ fn id_key(id: AnchorId) -> List<u8> {
   concat([[u8(size)], u64(id).be_bytes()[8 - size..]])
 }
 
+fn parse_id_key(key: [u8]) -> AnchorId? {
+  var number: u64 = 0
+  for byte in try key.slice(1, key.size) { number = (number <<% 8) | u64(byte) }
+  id = try Size.of(number)
+  if id_key(id) == key { id } else { none }
+}
+
+fn dependent_key(id: AnchorId, key: Key) -> List<u8> { id_key(id) + key.bytes }
+
+fn sample_key(sample: Sample, id: AnchorId) -> List<u8> { concat([sample.be_bytes(), id_key(id)]) }
+
 fn unreadable(tree: Tree) -> Damaged {
   Damaged { problem: "a record of the {tree.name} is malformed" }
 }
@@ -74,9 +98,24 @@ fn Records.put<T: Bytes<bytes.Anywhere>>(edit self, tree: Tree, key: [u8], recor
 
 pub fn Records.row(edit self, key: Key) -> Row? { @get<Row>(:rows, key) }
 
-pub fn Records.put_row(edit self, key: Key, row: Row) { @put(:rows, key, row) }
+// Adds a row that isn't there, and lists it if it's a dependent.
+pub fn Records.add_row(edit self, key: Key, row: Row) {
+  @put(:rows, key, row)
+  if row is :difference(id, _) {
+    @trees.put(Tree.dependents.root(), dependent_key(id, key), [])
+  }
+}
 
-pub fn Records.remove_row(edit self, key: Key) { @trees.remove(Tree.rows.root(), key) }
+// Returns the row that was there.
+pub fn Records.remove_row(edit self, key: Key) -> Row? {
+  row = try @row(key)
+  @trees.remove(Tree.rows.root(), key)
+  if row is :difference(id, _) {
+    @trees.remove(Tree.dependents.root(), dependent_key(id, key))
+  }
+
+  row
+}
 
 // In the order of their keys.
 pub fn Records.all_rows(edit self) -> List<(Key, Row)> {
@@ -90,13 +129,37 @@ pub fn Records.anchor(edit self, id: AnchorId) -> Anchor {
   @get<Anchor>(:anchors, id_key(id)) else fail Damaged { problem: "anchor {id} is missing" }
 }
 
+// Adds an anchor, and lists it under its samples.
 pub fn Records.add_anchor(edit self, anchor: Anchor) -> AnchorId {
   id = @get<AnchorId>(:counters, next_id_key) else 1
   @put(:counters, next_id_key, id + 1)
   @put(:anchors, id_key(id), anchor)
+  for sample in samples.of_anchor(anchor.text) {
+    @trees.put(Tree.samples.root(), sample_key(sample, id), [])
+  }
+
   id
 }
 
-pub fn Records.remove_anchor(edit self, id: AnchorId) {
+pub fn Records.hide_anchor(edit self, id: AnchorId) {
+  hidden = Anchor { text: @anchor(id).text, owner: none }
+  @put(:anchors, id_key(id), hidden)
+}
+
+// Removes an anchor, unless that would strand a dependent. Returns true if it did.
+pub fn Records.remove_anchor_if_unused(edit self, id: AnchorId) -> Bool {
+  if not @trees.scan(Tree.dependents.root(), id_key(id), 1).is_empty() { return false }
+  for sample in samples.of_anchor(@anchor(id).text) {
+    @trees.remove(Tree.samples.root(), sample_key(sample, id))
+  }
+
   @trees.remove(Tree.anchors.root(), id_key(id))
+  true
+}
+
+// The oldest first.
+pub fn Records.anchors_with(edit self, sample: Sample, limit: Size) -> List<AnchorId> {
+  prefix = sample.be_bytes()
+  @trees.scan(Tree.samples.root(), prefix, limit)
+    .map(entry => parse_id_key(entry.key[prefix.size..]) else fail unreadable(:samples))
 }

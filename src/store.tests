@@ -1,0 +1,120 @@
+import system { FakeDisk }
+import ./catalog
+import ./records as records_file
+
+with Fs, Disk, FileInfo, FileControl = FakeDisk.new()
+
+fn new_store() -> Records {
+  records_file.create("store")
+  records_file.open("store", :writable)
+}
+
+fn put_text(edit records: Records, key: Key, text: [u8]) { put(edit records, key, text) }
+
+fn anchor_of(edit records: Records, key: Key) -> Anchor {
+  row = records.row(key) else panic("no row {key}")
+  records.anchor(row.anchor_id())
+}
+
+test "a row is a difference from a similar one, and is whole if there's none" {
+  var records = new_store()
+  put_text(edit records, "lipstick", catalog.record(1, 0, 0))
+  put_text(edit records, "mascara", catalog.record(2, 0, 0))
+  put_text(edit records, "coral", catalog.record(1, 0, 1))
+  expect records.row("mascara") is some(:whole(_))
+  expect records.row("coral") is some(:difference(_, changes)) and changes.size < 30
+  expect anchor_of(edit records, "coral").owner == "lipstick"
+}
+
+test "the right anchor is found among hundreds with the same wording" {
+  var records = new_store()
+  wording = catalog.prose(9999, 200)
+  for product in 0..200 {
+    put_text(edit records, "{product}", wording + catalog.record(product, 0, 0))
+  }
+
+  for product in 0..200 {
+    put_text(edit records, "variant", wording + catalog.record(product, 0, 1))
+    expect anchor_of(edit records, "variant").owner == "{product}"
+  }
+}
+
+test "a row that's edited away from its anchor becomes one, and others follow it" {
+  var records = new_store()
+  for variant, key in ["a", "b", "c"] { put_text(edit records, key, catalog.record(1, 0, variant)) }
+  put_text(edit records, "b", catalog.record(2, 0, 1))
+  put_text(edit records, "c", catalog.record(2, 0, 2))
+  expect records.row("b") is some(:whole(_))
+  expect anchor_of(edit records, "c").owner == "b"
+}
+
+// Each of these has half of the hub's text and none of the other's, so neither can stand in for it.
+fn store_with_hub() -> Records {
+  var records = new_store()
+  put_text(edit records, "hub", catalog.prose(1, 200) + catalog.prose(2, 200))
+  put_text(edit records, "left", catalog.prose(1, 200).repeat(2))
+  put_text(edit records, "right", catalog.prose(2, 200).repeat(2))
+  records
+}
+
+test "a hidden copy lasts just as long as it has a dependent" {
+  var records = store_with_hub()
+  id = (try records.row("hub")).anchor_id()
+  expect remove(edit records, "hub")
+  expect records.anchor(id).owner is none
+  expect get(edit records, "hub") is none
+  expect get(edit records, "left") == catalog.prose(1, 200).repeat(2).bytes
+
+  expect remove(edit records, "left") and remove(edit records, "right")
+  expect records.anchor(id) fails Damaged { .. }
+}
+
+type Few = Int where 0 <= it < 3
+type Slot = Int where 0 <= it < 8
+
+type Step =
+  | put_record(Slot, product: Few, language: Few, variant: Few)
+  | put_blend(Slot, first: Few, second: Few)
+  | put_bytes(Slot, List<u8>)
+  | remove(Slot)
+  | reopen
+
+fn slot_key(slot: Slot) -> Key { "row {slot}" }
+
+// The row that a step changes, and its new text.
+fn Step.edit_made(self) -> (Key, List<u8>?)? {
+  match self {
+    :put_record(slot, product, language, variant) =>
+      (slot_key(slot), catalog.record(product, language, variant).into_bytes())
+    :put_blend(slot, first, second) =>
+      (slot_key(slot), concat([catalog.prose(first, 100), catalog.prose(second, 100)]))
+    :put_bytes(slot, text) => (slot_key(slot), text)
+    :remove(slot) => (slot_key(slot), none)
+    :reopen => none
+  }
+}
+
+fn expect_to_agree_with_map(steps: [Step]) {
+  var records = new_store(), model = Map<Key, List<u8>>()
+  for step in steps {
+    match step.edit_made() {
+      some((key, some(text))) => {
+        put_text(edit records, key, text)
+        model[key] = text
+      }
+      some((key, none)) => expect remove(edit records, key) == (model.swap_remove(key) is not none)
+      none => {
+        records.commit()
+        records = records_file.open("store", :writable)
+      }
+    }
+
+    for slot in 0..8 {
+      expect get(edit records, slot_key(slot)) == model.get(slot_key(slot))
+    }
+  }
+}
+
+test "after every step, every row is what was last put there" (steps: List<Step>) {
+  expect_to_agree_with_map(steps)
+}
