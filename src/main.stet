@@ -43,6 +43,17 @@ fn change<E>(folder: Path, make_change: fn(edit Records) -> Text fails E) -> Lis
   summary.into_bytes()
 }
 
+fn describe(outcome: store.Outcome) -> Text {
+  weighing = outcome.weighing else return ""
+  hidden = weighing.hidden_size.with_commas()
+  promoted = weighing.promoted_size.with_commas()
+  if weighing.promotes() {
+    "promoted {weighing.heir}: {promoted} bytes, against {hidden} with a hidden copy\n"
+  } else {
+    "kept a hidden copy: {hidden} bytes, against {promoted} by promoting {weighing.heir}\n"
+  }
+}
+
 // Returns what to print. Input is read before the store is locked, and output is printed after
 // it's unlocked, so commands on one store can be piped together.
 fn run(folder: Path, command: Command) -> List<u8> {
@@ -54,10 +65,7 @@ fn run(folder: Path, command: Command) -> List<u8> {
     :put(name, row) => {
       key = key_of(name)
       text = if row is some(given) { system.raw_name_bytes(given) } else { io.read_stdin() }
-      change(folder, (edit opened) => {
-        store.put(edit opened, key, text)
-        ""
-      })
+      change(folder, (edit opened) => describe(store.put(edit opened, key, text)))
     }
     :get(name) => {
       key = key_of(name)
@@ -69,14 +77,13 @@ fn run(folder: Path, command: Command) -> List<u8> {
     :remove(name) => {
       key = key_of(name)
       change(folder, (edit opened) => {
-        if not store.remove(edit opened, key) { fail Refusal.no_such_row(key) }
-        ""
+        describe(store.remove(edit opened, key) else fail Refusal.no_such_row(key))
       })
     }
     :import(file) => {
       rows = lines.parse(io.reader_or_stdin(file?.path()).read_all())
       change(folder, (edit opened) => {
-        for row in rows { store.put(edit opened, row.key, row.text) }
+        for row in rows { _ = store.put(edit opened, row.key, row.text) }
         "imported {rows.size.with_noun("row", "rows")}\n"
       })
     }

@@ -3,6 +3,7 @@ import server/scenarios {
   CommandResult, check_all_or_nothing, check_concurrent, read_file_bytes, run_command,
   start_command, write_file,
 }
+import ./catalog
 
 // Runs a command on the store `s`, expects it to succeed, and returns what it printed.
 fn output_of(arguments: Str, input: [u8] = []) -> Text {
@@ -77,6 +78,47 @@ test "whatever fails, a row that grows the file is there or isn't" with scenario
   with_store(() => {
     _ = output_of("put a one")
     check_all_or_nothing("s put b", "0123456789".repeat(900), reads: ["s export"])
+  })
+}
+
+// The anchor `hub` has three parts, and each of its dependents has two of them.
+fn import_hub() {
+  parts = List.filled_by(3, seed => catalog.prose(seed, 100))
+  _ = output_of("put hub", parts.join(""))
+  for i in 0..3 { _ = output_of("put spoke{i}", parts[i] + parts[(i + 1) % 3]) }
+}
+
+// Enough dependents of `shade0` that promoting one of them changes several pages.
+fn import_shades() {
+  rows = List.filled_by(120, i => "shade{i}\t{catalog.record(1, 0, min(i, 1))}; batch {i}\n")
+  _ = output_of("import", rows.join(""))
+}
+
+test "the remedy is reported, with what each would take" with scenarios {
+  with_store(() => {
+    import_hub()
+
+    // Hidden, it's 300 bytes and deltas of 4, 4 and 7. Promoted, it's 200, and 106 and 103.
+    expect output_of("remove hub")
+      == "kept a hidden copy: 315 bytes, against 409 by promoting spoke0\n"
+    _ = output_of("put a", catalog.prose(7, 100))
+    _ = output_of("put b", catalog.prose(7, 100))
+    expect output_of("put a other") == "promoted b: 100 bytes, against 103 with a hidden copy\n"
+  })
+}
+
+test "whatever fails as an anchor is hidden, no dependent is stranded" with scenarios {
+  with_store(() => {
+    import_hub()
+    check_all_or_nothing("s put hub other", reads: ["s export"])
+  })
+}
+
+test "whatever fails as a dependent is promoted, no other is stranded" with scenarios {
+  with_store(() => {
+    import_shades()
+    check_all_or_nothing("s remove shade0", reads: ["s export"])
+    expect read_file_bytes("s/pages") is some(pages) and not pages.contains("shade=Ruby")
   })
 }
 

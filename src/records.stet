@@ -117,6 +117,11 @@ pub fn Records.remove_row(edit self, key: Key) -> Row? {
   row
 }
 
+pub fn Records.replace_row(edit self, key: Key, row: Row) {
+  _ = @remove_row(key)
+  @add_row(key, row)
+}
+
 // In the order of their keys.
 pub fn Records.all_rows(edit self) -> List<(Key, Row)> {
   @trees.scan(Tree.rows.root(), "").map(entry => {
@@ -155,6 +160,13 @@ pub fn Records.remove_anchor_if_unused(edit self, id: AnchorId) -> Bool {
 
   @trees.remove(Tree.anchors.root(), id_key(id))
   true
+}
+
+// In the order of their keys.
+pub fn Records.dependents_of(edit self, id: AnchorId) -> List<Key> {
+  prefix = id_key(id)
+  @trees.scan(Tree.dependents.root(), prefix)
+    .map(entry => parse_key(entry.key[prefix.size..]) else fail unreadable(:dependents))
 }
 
 // The oldest first.

@@ -9,7 +9,7 @@ fn new_store() -> Records {
   records_file.open("store", :writable)
 }
 
-fn put_text(edit records: Records, key: Key, text: [u8]) { put(edit records, key, text) }
+fn put_text(edit records: Records, key: Key, text: [u8]) { _ = put(edit records, key, text) }
 
 fn anchor_of(edit records: Records, key: Key) -> Anchor {
   row = records.row(key) else panic("no row {key}")
@@ -60,12 +60,22 @@ fn store_with_hub() -> Records {
 test "a hidden copy lasts just as long as it has a dependent" {
   var records = store_with_hub()
   id = (try records.row("hub")).anchor_id()
-  expect remove(edit records, "hub")
+  expect remove(edit records, "hub")?.weighing is some(weighing) and not weighing.promotes()
   expect records.anchor(id).owner is none
   expect get(edit records, "hub") is none
   expect get(edit records, "left") == catalog.prose(1, 200).repeat(2).bytes
 
-  expect remove(edit records, "left") and remove(edit records, "right")
+  for key in ["left", "right"] { _ = remove(edit records, key) }
+  expect records.anchor(id) fails Damaged { .. }
+}
+
+test "editing an anchor can promote a dependent, and the old anchor then goes" {
+  var records = new_store()
+  for variant, key in ["a", "b"] { put_text(edit records, key, catalog.record(1, 0, variant)) }
+  id = (try records.row("a")).anchor_id()
+  put_text(edit records, "a", catalog.record(1, 0, 5))
+  expect anchor_of(edit records, "a").owner == "b"
+  expect get(edit records, "b") == catalog.record(1, 0, 1).bytes
   expect records.anchor(id) fails Damaged { .. }
 }
 
@@ -102,7 +112,8 @@ fn expect_to_agree_with_map(steps: [Step]) {
         put_text(edit records, key, text)
         model[key] = text
       }
-      some((key, none)) => expect remove(edit records, key) == (model.swap_remove(key) is not none)
+      some((key, none)) =>
+        expect (remove(edit records, key) is none) == (model.swap_remove(key) is none)
       none => {
         records.commit()
         records = records_file.open("store", :writable)

@@ -1,0 +1,80 @@
+import ./catalog
+
+// The rows are named 0, 1 and so on.
+fn family_of(anchor: [u8], rows: [Text]) -> Family {
+  encoder = Encoder(anchor)
+  dependents =
+    List.filled_by(rows.size, at => Dependent { key: "{at}", delta: encoder.encode(rows[at]) })
+  Family { anchor: Anchor { text: anchor, owner: none }, dependents }
+}
+
+fn rows_in(family: Family) -> Map<Text, List<u8>> {
+  var rows = Map<Text, List<u8>>()
+  if family.anchor.owner is some(key) { rows[key] = family.anchor.text }
+  for dependent in family.dependents {
+    rows[dependent.key] = rebuild(family.anchor, dependent.delta)
+  }
+
+  rows
+}
+
+test "the only dependent is promoted" {
+  row = catalog.record(1, 0, 1)
+  (kept, _) = family_of(catalog.record(1, 0, 0), [row]).remedied(none)
+  expect kept == Family { anchor: Anchor { text: row.bytes, owner: "0" }, dependents: [] }
+}
+
+test "a hidden copy is kept if each dependent has a different part of it" {
+  parts = List.filled_by(3, seed => catalog.prose(seed, 100))
+  family =
+    family_of(parts.join(""), [parts[0] + parts[1], parts[1] + parts[2], parts[2] + parts[0]])
+  (kept, weighing) = family.remedied(none)
+  expect kept == family
+  expect weighing.hidden_size < 330 and weighing.promoted_size > 400
+}
+
+test "the row that's being edited isn't the one promoted" {
+  family = family_of(catalog.record(1, 0, 0), [catalog.record(1, 0, 0), catalog.record(1, 0, 1)])
+  expect family.remedied(none).0.anchor.owner == "0"
+  expect family.remedied("0").1.heir == "1"
+}
+
+test "a twin of the anchor is found among hundreds of dependents" {
+  anchor = catalog.prose(0, 1000)
+  var rows = List.filled_by(300, at => anchor[..3 * at] + "#" + anchor[3 * at + 1..])
+  rows[217] = anchor
+  expect family_of(anchor, rows).remedied(none).0.anchor.owner == "217"
+}
+
+test "a tie promotes" {
+  expect Weighing { hidden_size: 9, promoted_size: 9, heir: "a" }.promotes()
+}
+
+type Part = Int where 0 <= it < 5
+type Parts = List<Part> where it.size <= 6
+type Rows = List<Parts> where 1 <= it.size <= 8
+
+fn text_of(parts: Parts) -> Text {
+  parts.map(part => catalog.prose(part, 20 + 10 * part)).join("")
+}
+
+// The bytes that these rows take with `anchor` stored whole.
+fn size_with(anchor: Str, rows: [Text]) -> Int {
+  anchor.size + rows.sum(row => Encoder(anchor).encode(row).size)
+}
+
+test "no remedy takes fewer bytes than the chosen one, and no row changes" (
+  anchor: Parts,
+  parts: Rows,
+) {
+  rows = parts.map(row => text_of(row))
+  var least = size_with(text_of(anchor), rows)
+  for at, heir in rows {
+    least = min(least, size_with(heir, rows[..at] + rows[at + 1..]))
+  }
+
+  family = family_of(text_of(anchor), rows)
+  (kept, _) = family.remedied(none)
+  expect kept.stored_size() == least
+  expect rows_in(kept) == rows_in(family)
+}
