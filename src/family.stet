@@ -10,6 +10,12 @@ pub data Family { anchor: Anchor, dependents: List<Dependent> }
 // Each heir that's tried has every other dependent re-encoded against it.
 const max_heirs = 32
 
+// How many dependents are tried as new anchors each time that a family is regrouped.
+const max_founders = 8
+
+// About what a new anchor's record and its listings under its samples take, beyond its text.
+const anchor_overhead = 200
+
 pub fn Family.stored_size(self) -> Int {
   @anchor.text.size + @dependents.sum(dependent => dependent.delta.size)
 }
@@ -72,4 +78,56 @@ pub fn Family.remedied(self, edited: Key?) -> (Family, Weighing) {
   }
 
   (if weighing.promotes() { cheapest } else { self }, weighing)
+}
+
+// Returns what would be left of the family if the dependent at `founder` became an anchor, and
+// that anchor's family. A row goes with it if that at least halves its difference.
+fn Family.split(self, founder: Size) -> (Family, Family) {
+  require founder < @dependents.size
+
+  text = rebuild(@anchor, @dependents[founder].delta)
+  encoder = Encoder(text)
+  var staying = List<Dependent>(), leaving = List<Dependent>()
+  for at, dependent in @dependents {
+    if at == founder { continue }
+    changes = encoder.encode(rebuild(@anchor, dependent.delta))
+    if 2 * changes.size <= dependent.delta.size {
+      leaving.push(Dependent { key: dependent.key, delta: changes })
+    } else {
+      staying.push(dependent)
+    }
+  }
+
+  new_anchor = Anchor { text, owner: @dependents[founder].key }
+  (
+    Family { anchor: @anchor, dependents: staying },
+    Family { anchor: new_anchor, dependents: leaving },
+  )
+}
+
+// Returns a scattering of the dependents, in which those far from the anchor are likelier to be.
+// The family's size is the seed, so a later look tries other rows.
+fn Family.founders(self) -> List<Key> {
+  seed = u64(@stored_size())
+  drawn = List<Size>.filled_by(@dependents.size, at => at).sorted_by(at => {
+    xxh.xxh64(@dependents[at].key, seed) / u64(@dependents[at].delta.size + 1)
+  })
+
+  drawn.first_items(max_founders).map(at => copy @dependents[at].key)
+}
+
+// Gives new anchors to groups of dependents that have drifted away together, where that saves
+// bytes. Removes those rows from this family, and returns their new families.
+pub fn Family.regroup(edit self) -> List<Family> {
+  var founded = List<Family>()
+  for key in @founders() {
+    founder = @dependents.find_where(dependent => dependent.key == key) else continue
+    (rest, group) = @split(founder)
+    if rest.stored_size() + group.stored_size() + anchor_overhead < @stored_size() {
+      self = rest
+      founded.push(group)
+    }
+  }
+
+  founded
 }

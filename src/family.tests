@@ -50,6 +50,18 @@ test "a tie promotes" {
   expect Weighing { hidden_size: 9, promoted_size: 9, heir: "a" }.promotes()
 }
 
+test "rows that share a change get an anchor of their own, once there are enough of them" {
+  english = List.filled_by(10, variant => catalog.record(1, 0, variant))
+  french = List.filled_by(10, variant => catalog.record(1, 1, variant))
+  var few = family_of(english[0], english + french[..3])
+  expect few.regroup().is_empty()
+
+  var many = family_of(english[0], english + french)
+  [group] = many.regroup() else panic("expected one new family")
+  expect rows_in(group).values().sorted() == french.map(row => copy row.bytes).sorted()
+  expect many == family_of(english[0], english)
+}
+
 type Part = Int where 0 <= it < 5
 type Parts = List<Part> where it.size <= 6
 type Rows = List<Parts> where 1 <= it.size <= 8
@@ -77,4 +89,22 @@ test "no remedy takes fewer bytes than the chosen one, and no row changes" (
   (kept, _) = family.remedied(none)
   expect kept.stored_size() == least
   expect rows_in(kept) == rows_in(family)
+}
+
+test "regrouping changes no row, and never takes more bytes" (anchor: Parts, parts: Rows) {
+  rows = parts.map(row => text_of(row))
+  before = family_of(text_of(anchor), rows + rows + rows)
+  var rest = copy before
+  founded = rest.regroup()
+
+  var after = rows_in(rest)
+  for group in founded {
+    for key, text in rows_in(group) {
+      expect not after.has(key)
+      after[key] = text
+    }
+  }
+
+  expect after == rows_in(before)
+  expect rest.stored_size() + founded.sum(group => group.stored_size()) <= before.stored_size()
 }

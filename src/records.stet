@@ -46,6 +46,7 @@ table Tree {
   anchors     // an id, and its Anchor
   dependents  // an id followed by the key of one of its dependents
   samples     // a sample followed by the id of an anchor that has it
+  countdowns  // an id, and how many more changes its family can have before it's reviewed
   counters    // the next id
 }
 
@@ -158,8 +159,18 @@ pub fn Records.remove_anchor_if_unused(edit self, id: AnchorId) -> Bool {
     @trees.remove(Tree.samples.root(), sample_key(sample, id))
   }
 
+  @trees.remove(Tree.countdowns.root(), id_key(id))
   @trees.remove(Tree.anchors.root(), id_key(id))
   true
+}
+
+// An anchor that has never had a dependent has no record here, and is due at its first change.
+pub fn Records.countdown(edit self, id: AnchorId) -> Size {
+  @get<Size>(:countdowns, id_key(id)) else 0
+}
+
+pub fn Records.set_countdown(edit self, id: AnchorId, changes: Size) {
+  @put(:countdowns, id_key(id), changes)
 }
 
 // In the order of their keys.

@@ -28,7 +28,15 @@ pub fn put(edit records: Records, key: Key, text: [u8]) -> Outcome {
   row = search.best_difference(edit records, text, left?.id)
     else Row.whole(records.add_anchor(Anchor { text, owner: key }))
   records.add_row(key, row)
-  settle(edit records, left, key)
+
+  outcome = settle(edit records, left, key)
+
+  // The row is looked up again, since settling may have moved it.
+  if records.row(key) is some(:difference(id, changes)) and outcome.weighing is none {
+    count_change(edit records, id, drift_weight(changes.size, text.size))
+  }
+
+  outcome
 }
 
 // Returns none if there's no such row.
@@ -51,19 +59,44 @@ fn leave_anchor(edit records: Records, row: Row) -> Left? {
 }
 
 fn settle(edit records: Records, left: Left?, edited: Key) -> Outcome {
-  some(Left { id, has_lost_owner: true }) = left else return Outcome {}
-  Outcome { weighing: remedy(edit records, id, edited) }
+  Left { id, has_lost_owner } = left else return Outcome {}
+  if has_lost_owner {
+    return Outcome { weighing: remedy(edit records, id, load_family(edit records, id), edited) }
+  }
+
+  count_change(edit records, id, 1)
+  Outcome {}
 }
 
 // Keeps a hidden copy or promotes a dependent in its place, whichever takes fewer bytes.
-fn remedy(edit records: Records, id: AnchorId, edited: Key?) -> Weighing {
-  (kept, weighing) = load_family(edit records, id).remedied(edited)
+fn remedy(edit records: Records, id: AnchorId, hidden: Family, edited: Key?) -> Weighing {
+  (kept, weighing) = hidden.remedied(edited)
   if weighing.promotes() {
     move_rows(edit records, kept)
     _ = records.remove_anchor_if_unused(id)
   }
 
   weighing
+}
+
+// A row that's far from its anchor counts as several changes, so drift brings a review sooner.
+fn drift_weight(delta_size: Size, row_size: Size) -> Size { 1 + 16 * delta_size / (row_size + 1) }
+
+// Notes that a dependent has come or gone. A review reads the whole family, so the next one waits
+// for half as many changes as it has dependents, and each change pays a bounded share.
+fn count_change(edit records: Records, id: AnchorId, weight: Size) {
+  remaining = records.countdown(id) - weight
+  if remaining > 0 { records.set_countdown(id, remaining) } else { review(edit records, id) }
+}
+
+// Picks new anchors for dependents that have drifted, and asks again whether a hidden copy pays.
+fn review(edit records: Records, id: AnchorId) {
+  var members = load_family(edit records, id)
+  for group in members.regroup() { move_rows(edit records, group) }
+  records.set_countdown(id, members.dependents.size / 2)
+  if members.anchor.owner is none and not records.remove_anchor_if_unused(id) {
+    _ = remedy(edit records, id, members, none)
+  }
 }
 
 fn load_family(edit records: Records, id: AnchorId) -> Family {
@@ -82,6 +115,7 @@ fn load_family(edit records: Records, id: AnchorId) -> Family {
 // Stores a new family, in place of its rows' old records.
 fn move_rows(edit records: Records, to: Family) {
   id = records.add_anchor(to.anchor)
+  records.set_countdown(id, to.dependents.size / 2)
   if to.anchor.owner is some(key) { records.replace_row(key, :whole(id)) }
   for dependent in to.dependents {
     records.replace_row(dependent.key, :difference(id, dependent.delta))

@@ -1,3 +1,4 @@
+import random
 import system { FakeDisk }
 import ./catalog
 import ./records as records_file
@@ -57,7 +58,7 @@ fn store_with_hub() -> Records {
   records
 }
 
-test "a hidden copy lasts just as long as it has a dependent" {
+test "a hidden copy serves its dependents, and doesn't outlast them" {
   var records = store_with_hub()
   id = (try records.row("hub")).anchor_id()
   expect remove(edit records, "hub")?.weighing is some(weighing) and not weighing.promotes()
@@ -79,8 +80,31 @@ test "editing an anchor can promote a dependent, and the old anchor then goes" {
   expect records.anchor(id) fails Damaged { .. }
 }
 
+test "rows that are edited away together get a new anchor" {
+  var records = new_store()
+  for n in 0..60 { put_text(edit records, "{n}", catalog.record(1, 0, n)) }
+  for n in 30..60 { put_text(edit records, "{n}", catalog.record(1, 1, n)) }
+  expect anchor_of(edit records, "29").owner == "0"
+  expect anchor_of(edit records, "59").text.contains(catalog.prose(1011, 150))
+  for n in 0..60 {
+    expect get(edit records, "{n}") == catalog.record(1, n / 30, n).bytes
+  }
+}
+
+test "a hidden copy goes once it no longer pays" {
+  var records = new_store()
+  parts = List.filled_by(3, seed => catalog.prose(10 + seed, 100))
+  put_text(edit records, "hub", parts.join(""))
+  for i in 0..3 { put_text(edit records, "{i}", parts[i] + parts[(i + 1) % 3]) }
+  _ = remove(edit records, "hub")
+  expect anchor_of(edit records, "2").owner is none
+  for key in ["0", "1"] { _ = remove(edit records, key) }
+  expect anchor_of(edit records, "2").owner == "2"
+}
+
 type Few = Int where 0 <= it < 3
-type Slot = Int where 0 <= it < 8
+const slot_count = 16
+type Slot = Int where 0 <= it < slot_count
 
 type Step =
   | put_record(Slot, product: Few, language: Few, variant: Few)
@@ -120,7 +144,7 @@ fn expect_to_agree_with_map(steps: [Step]) {
       }
     }
 
-    for slot in 0..8 {
+    for slot in 0..slot_count {
       expect get(edit records, slot_key(slot)) == model.get(slot_key(slot))
     }
   }
@@ -128,4 +152,18 @@ fn expect_to_agree_with_map(steps: [Step]) {
 
 test "after every step, every row is what was last put there" (steps: List<Step>) {
   expect_to_agree_with_map(steps)
+}
+
+// Generated lists are mostly too short for a family to be regrouped.
+test "the same holds over a long run" (seed: u8) {
+  var rng = random.new(u64(seed))
+  expect_to_agree_with_map(List<Step>.filled_by(120, _ => {
+    slot = rng.below(slot_count)
+    match rng.below(20) {
+      0 => :reopen
+      1..=3 => :remove(slot)
+      4..=5 => :put_blend(slot, rng.below(3), rng.below(3))
+      else => :put_record(slot, rng.below(8) / 7, rng.below(3), rng.below(3))
+    }
+  }))
 }
