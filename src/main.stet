@@ -6,6 +6,7 @@ import ./damage { Damaged }
 import ./lines { BadLine }
 import ./page_file { FolderProblem }
 import ./records { Key, Records }
+import ./report
 import ./store
 
 // Stores rows that are nearly the same as differences from a shared anchor row.
@@ -21,6 +22,8 @@ type Command =
   | remove(key: Text)              // remove a row
   | import(file: cli.FileOrDash?)  // put each line's KEY<tab>ROW, all of them or none
   | export                         // print every row, as import reads them
+  | list                           // print each row's key, size, stored size and anchor
+  | report                         // print how many bytes are saved
 
 Options is cli.Cli { store as "STORE", command as "COMMAND" }
 
@@ -95,6 +98,8 @@ fn run(folder: Path, command: Command) -> List<u8> {
 
       out
     })
+    :list => inspect(folder, (edit opened) => report.listing(edit opened).into_bytes())
+    :report => inspect(folder, (edit opened) => report.measure(edit opened).text().into_bytes())
   }
 }
 

@@ -107,6 +107,42 @@ test "the remedy is reported, with what each would take" with scenarios {
   })
 }
 
+test "the listing and the report, worked by hand" with scenarios {
+  with_store(() => {
+    expect output_of("report").contains("saved bytes                  0\n")
+    import_hub()
+    _ = output_of("remove hub")
+    _ = output_of("put a", catalog.prose(7, 100))
+    _ = output_of("put b", catalog.prose(7, 100) + "!")
+    expect output_of("list") == """
+      a\t100\t100\twhole
+      b\t101\t7\tdiffers from row a
+      spoke0\t200\t4\tdiffers from hidden copy 1
+      spoke1\t200\t4\tdiffers from hidden copy 1
+      spoke2\t200\t7\tdiffers from hidden copy 1
+
+      """
+    expect output_of("report") == """
+      rows                         5
+        whole                      1
+        differences                4
+      hidden copies                1
+      row bytes                  801
+      stored bytes               422
+      saved bytes                379  (47.3%)
+      file bytes              28,672
+        free                       0
+
+      """
+    expect read_file_bytes("s/pages")?.size == 28_672
+
+    _ = output_of("put long", catalog.prose(8, 9000))
+    _ = output_of("remove long")
+    expect output_of("report")
+      .ends_with("file bytes              45,056\n  free                  16,384\n")
+  })
+}
+
 test "whatever fails as an anchor is hidden, no dependent is stranded" with scenarios {
   with_store(() => {
     import_hub()

@@ -64,6 +64,9 @@ pub fn open(folder: Path, access: Access) -> Records {
 
 pub fn Records.commit(take self) { (take @trees).commit() }
 
+// The size of the file, and of its free pages.
+pub fn Records.file_usage(self) -> (Int, Int) { @trees.file_usage() }
+
 // The number of bytes, and then the bytes. Such keys sort as their ids do, and none starts another.
 fn id_key(id: AnchorId) -> List<u8> {
   size = id.bit_width().ceil_div(8)
@@ -133,6 +136,13 @@ pub fn Records.all_rows(edit self) -> List<(Key, Row)> {
 
 pub fn Records.anchor(edit self, id: AnchorId) -> Anchor {
   @get<Anchor>(:anchors, id_key(id)) else fail Damaged { problem: "anchor {id} is missing" }
+}
+
+pub fn Records.all_anchors(edit self) -> List<(AnchorId, Anchor)> {
+  @trees.scan(Tree.anchors.root(), "").map(entry => {
+    id = parse_id_key(entry.key) else fail unreadable(:anchors)
+    (id, decode<Anchor>(:anchors, entry.value))
+  })
 }
 
 // Adds an anchor, and lists it under its samples.

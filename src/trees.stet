@@ -4,7 +4,7 @@ import bytes { Bytes }
 import leb128
 import ./chains { Chains, page_room }
 import ./damage { Damaged }
-import ./page_file { Access }
+import ./page_file { Access, page_size }
 
 pub data Entry { key: List<u8>, value: List<u8> }
 
@@ -65,6 +65,11 @@ pub fn open(folder: Path, access: Access) -> Trees { Trees { chains: chains.open
 pub fn Trees.commit(take self) {
   for page in @changed { @chains.write(page, bytes.encode(@nodes[page])) }
   (take @chains).commit()
+}
+
+// The size of the file, and of its free pages.
+pub fn Trees.file_usage(self) -> (Int, Int) {
+  (@chains.page_count() * page_size, @chains.free_pages().size * page_size)
 }
 
 fn bad_node(page: Size) -> Damaged { Damaged { problem: "the node at page {page} is malformed" } }
