@@ -24,6 +24,7 @@ type Command =
   | export                         // print every row, as import reads them
   | list                           // print each row's key, size, stored size and anchor
   | report                         // print how many bytes are saved
+  | check                          // read the whole store, and look for damage
 
 Options is cli.Cli { store as "STORE", command as "COMMAND" }
 
@@ -100,6 +101,10 @@ fn run(folder: Path, command: Command) -> List<u8> {
     })
     :list => inspect(folder, (edit opened) => report.listing(edit opened).into_bytes())
     :report => inspect(folder, (edit opened) => report.measure(edit opened).text().into_bytes())
+    :check => inspect(folder, (edit opened) => {
+      store.check(edit opened)
+      copy "ok\n".bytes
+    })
   }
 }
 

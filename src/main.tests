@@ -77,7 +77,7 @@ test "a reader that goes away ends the tool with 141" with scenarios {
 test "whatever fails, a row that grows the file is there or isn't" with scenarios {
   with_store(() => {
     _ = output_of("put a one")
-    check_all_or_nothing("s put b", "0123456789".repeat(900), reads: ["s export"])
+    check_all_or_nothing("s put b", "0123456789".repeat(900), reads: ["s export", "s check"])
   })
 }
 
@@ -146,15 +146,34 @@ test "the listing and the report, worked by hand" with scenarios {
 test "whatever fails as an anchor is hidden, no dependent is stranded" with scenarios {
   with_store(() => {
     import_hub()
-    check_all_or_nothing("s put hub other", reads: ["s export"])
+    check_all_or_nothing("s put hub other", reads: ["s export", "s check"])
   })
 }
 
 test "whatever fails as a dependent is promoted, no other is stranded" with scenarios {
   with_store(() => {
     import_shades()
-    check_all_or_nothing("s remove shade0", reads: ["s export"])
+    check_all_or_nothing("s remove shade0", reads: ["s export", "s check"])
     expect read_file_bytes("s/pages") is some(pages) and not pages.contains("shade=Ruby")
+  })
+}
+
+test "a changed or missing byte is found, and is never read as a row" (position: u32, cuts: Bool)
+    with scenarios {
+  with_store(() => {
+    import_hub()
+    _ = output_of("put long", catalog.prose(8, 5000))
+    _ = output_of("remove long")
+    rows = output_of("export")
+    var pages = read_file_bytes("s/pages") else panic("init makes it")
+    at = Int(position) * 1021 % pages.size
+    if cuts { pages.truncate(at) } else { pages[at] ^= 0x10 }
+    write_file("s/pages", pages)
+
+    expect run_command("s check").exit_code == 3
+    exported = run_command("s export")
+    expect exported == CommandResult { stdout: rows }
+      or (exported.exit_code == 3 and exported.stdout == "")
   })
 }
 
@@ -173,6 +192,6 @@ test "two commands at once act as if one ran after the other" (
   with_store(() => {
     _ = output_of("put a one")
     write_file("in", "a\tfour\nb\tfive\n")
-    check_concurrent(first.arguments, second.arguments, reads: ["s export"])
+    check_concurrent(first.arguments, second.arguments, reads: ["s export", "s check"])
   })
 }

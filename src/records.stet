@@ -145,9 +145,11 @@ pub fn Records.all_anchors(edit self) -> List<(AnchorId, Anchor)> {
   })
 }
 
+fn Records.next_id(edit self) -> AnchorId { @get<AnchorId>(:counters, next_id_key) else 1 }
+
 // Adds an anchor, and lists it under its samples.
 pub fn Records.add_anchor(edit self, anchor: Anchor) -> AnchorId {
-  id = @get<AnchorId>(:counters, next_id_key) else 1
+  id = @next_id()
   @put(:counters, next_id_key, id + 1)
   @put(:anchors, id_key(id), anchor)
   for sample in samples.of_anchor(anchor.text) {
@@ -195,4 +197,42 @@ pub fn Records.anchors_with(edit self, sample: Sample, limit: Size) -> List<Anch
   prefix = sample.be_bytes()
   @trees.scan(Tree.samples.root(), prefix, limit)
     .map(entry => parse_id_key(entry.key[prefix.size..]) else fail unreadable(:samples))
+}
+
+// Fails unless every page is sound, and the rows, the anchors and their listings all agree.
+pub fn Records.check(edit self) {
+  @trees.check(Tree.all.map(tree => tree.root()))
+  anchors = Map.of_pairs(@all_anchors())
+  var used = Set<AnchorId>(), dependent_keys = List<List<u8>>()
+  for (key, row) in @all_rows() {
+    id = row.anchor_id()
+    anchor = anchors.get(id) else fail Damaged { problem: "row {key} has lost its anchor" }
+    if (row is :whole(_)) != (anchor.owner == key) {
+      fail Damaged { problem: "row {key} and its anchor disagree" }
+    }
+
+    if row is :difference(_, _) { dependent_keys.push(dependent_key(id, key)) }
+    if row is :whole(_) or anchor.owner is none { used.add(id) }
+  }
+
+  next_id = @next_id()
+  var sample_keys = List<List<u8>>()
+  for id, anchor in anchors {
+    if not used.has(id) or id >= next_id { fail Damaged { problem: "anchor {id} is a stray" } }
+    for sample in samples.of_anchor(anchor.text) { sample_keys.push(sample_key(sample, id)) }
+  }
+
+  if @keys_in(:dependents) != dependent_keys.sorted() { fail out_of_step(:dependents) }
+  if @keys_in(:samples) != sample_keys.sorted() { fail out_of_step(:samples) }
+  if not @keys_in(:countdowns).all(key => parse_id_key(key) is some(id) and anchors.has(id)) {
+    fail out_of_step(:countdowns)
+  }
+}
+
+fn Records.keys_in(edit self, tree: Tree) -> List<List<u8>> {
+  @trees.scan(tree.root(), "").map(entry => copy entry.key)
+}
+
+fn out_of_step(tree: Tree) -> Damaged {
+  Damaged { problem: "the list of {tree.name} doesn't match the rows" }
 }

@@ -17,6 +17,12 @@ pub fn text_of(edit records: Records, row: Row) -> List<u8> {
   }
 }
 
+// Fails unless the records agree with each other, and every row can be read.
+pub fn check(edit records: Records) {
+  records.check()
+  for (_, row) in records.all_rows() { _ = text_of(edit records, row) }
+}
+
 // What else a change did: if the row was an anchor with dependents, how its remedy was chosen.
 pub data Outcome { weighing: Weighing? = none }
 

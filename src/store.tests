@@ -102,6 +102,12 @@ test "a hidden copy goes once it no longer pays" {
   expect anchor_of(edit records, "2").owner == "2"
 }
 
+test "the check reads every difference" {
+  var records = store_with_hub()
+  records.replace_row("left", :difference(1, [0, 0]))
+  expect check(edit records) fails Damaged { problem: "a difference doesn't fit its anchor" }
+}
+
 type Few = Int where 0 <= it < 3
 const slot_count = 16
 type Slot = Int where 0 <= it < slot_count
@@ -141,6 +147,7 @@ fn expect_to_agree_with_map(steps: [Step]) {
       none => {
         records.commit()
         records = records_file.open("store", :writable)
+        check(edit records)
       }
     }
 
