@@ -9,6 +9,9 @@ import leb128
 // The shortest match that's worth a step, and the size of the pieces that are looked up.
 const min_match = 8
 
+// A longer anchor has only some of its pieces indexed, evenly spaced, which bounds the memory.
+const max_indexed = 1 << 20
+
 data Step { new_text: [u8], from: Size, size: Size }
 
 fn put_step(edit delta: List<u8>, step: Step) {
@@ -61,8 +64,11 @@ fn slot_of(text: [u8], at: Size, slot_count: Size) -> Size {
 }
 
 pub fn Encoder.new(anchor: [u8]) -> Encoder {
-  var positions = List<Size>.filled(2 << anchor.size.bit_width(), 0)
-  for at in reverse 0..anchor.size - min_match + 1 {
+  stride = anchor.size / max_indexed + 1
+  piece_count = max(anchor.size - min_match + 1, 0).ceil_div(stride)
+  var positions = List<Size>.filled(2 << piece_count.bit_width(), 0)
+  for piece in reverse 0..piece_count {
+    at = piece * stride
     positions[slot_of(anchor, at, positions.size)] = at
   }
 
@@ -74,6 +80,12 @@ data Match { from: Size, size: Size }
 fn match_at(anchor: [u8], from: Size, text: [u8]) -> Match {
   if from > anchor.size { return Match { from: 0, size: 0 } }
   Match { from, size: anchor[from..].common_prefix(text).size }
+}
+
+fn common_suffix_size(a: [u8], b: [u8]) -> Size {
+  var size = 0
+  while size < min(a.size, b.size) and a[a.size - 1 - size] == b[b.size - 1 - size] { size += 1 }
+  size
 }
 
 // Looks in the anchor for the start of `text`: at `expected`, and where the hash table points.
@@ -93,7 +105,14 @@ pub fn Encoder.encode(self, row: [u8]) -> List<u8> {
   while at + min_match <= row.size {
     found = @find(row[at..], expected)
     if found.size >= min_match {
-      put_step(edit delta, Step { new_text: row[done..at], from: found.from, size: found.size })
+      // The match may have begun at a piece that isn't in the table.
+      back = common_suffix_size(@anchor[..found.from], row[done..at])
+      put_step(edit delta, Step {
+        new_text: row[done..at - back],
+        from: found.from - back,
+        size: back + found.size,
+      })
+
       at += found.size
       done = at
       expected = found.from + found.size

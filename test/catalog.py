@@ -1,0 +1,36 @@
+"""Made-up product records, for the scripts beside this file."""
+import random
+
+LANGUAGES = ["en", "fr", "de", "ja", "pt", "no"]
+COUNTRIES = ["Norway", "Japan", "Brazil", "New Zealand", "Canada"]
+SHADES = ["Ruby", "Coral", "Midnight Plum", "Nude", "Terracotta", "Rosewood", "Peach", "Mocha"]
+
+
+def words(seed, count):
+    rng = random.Random(seed)
+    return " ".join(
+        "".join(rng.choices("abcdefghijklmnopqrstuvwxyz", k=rng.randint(3, 10)))
+        for _ in range(count)
+    )
+
+
+def rows(products, formula=0):
+    """Returns 240 rows of about 700 bytes for each product, by their keys."""
+    made = {}
+    for product in range(products):
+        ingredients = words(f"base {product}", 35) + " " + words(f"{product} {formula}", 12)
+        for language in LANGUAGES:
+            label = words(f"label {product} {language}", 22)
+            for country in COUNTRIES:
+                for shade in SHADES:
+                    key = f"SKU-{len(made):07}"
+                    made[key] = (
+                        f"sku={key}; shade={shade}; ingredients={ingredients}; "
+                        f"language={language}; label={label}; ships to={country}; "
+                        "made by Example Cosmetics Ltd, 1 Harbour Road; store below 25 C"
+                    )
+    return made
+
+
+def as_lines(pairs):
+    return "".join(f"{key}\t{row}\n" for key, row in pairs).encode()

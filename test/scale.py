@@ -1,0 +1,61 @@
+#!/usr/bin/env python3
+"""Runs the built program on far more rows than a real catalog has, and on very long ones."""
+import os
+import random
+import subprocess
+import sys
+
+sys.dont_write_bytecode = True
+import catalog
+
+
+def run(store, *arguments, input=b""):
+    command = [os.environ["PROGRAM"], store, *arguments]
+    return subprocess.run(command, input=input, stdout=subprocess.PIPE, check=True).stdout
+
+
+def report(store):
+    lines = run(store, "report").decode().splitlines()
+    return {line[:16].strip(): int(line[16:30].replace(",", "")) for line in lines}
+
+
+def load(store, rows, changes):
+    run(store, "import", input=catalog.as_lines(changes))
+    rows.update(changes)
+    assert run(store, "export") == catalog.as_lines(sorted(rows.items()))
+    assert run(store, "check") == b"ok\n"
+    numbers = report(store)
+    assert numbers["rows"] == len(rows)
+    assert numbers["row bytes"] == sum(len(row) for row in rows.values())
+    assert numbers["file bytes"] == os.path.getsize(f"{store}/pages")
+    return numbers
+
+
+# A catalog arrives in no order, and then every product gets a new formula.
+run("catalog", "init")
+rows = {}
+first = list(catalog.rows(200).items())
+random.Random(1).shuffle(first)
+for changes in [first, list(catalog.rows(200, formula=1).items())]:
+    numbers = load("catalog", rows, changes)
+    assert numbers["stored bytes"] < 0.10 * numbers["row bytes"], numbers
+    assert numbers["file bytes"] < 0.33 * numbers["row bytes"], numbers
+
+# One anchor has every row, and they're then pulled away in order, its own first.
+run("family", "init")
+rows = {}
+wording = catalog.words("family", 90)
+numbers = load("family", rows, [(f"{n:05}", f"{wording} {n}") for n in range(30_000)])
+assert numbers["whole"] == 1, numbers
+numbers = load("family", rows, [(f"{n:05}", catalog.words(n, 40)) for n in range(30_000)])
+assert numbers["hidden copies"] == 0 and numbers["saved bytes"] == 0, numbers
+
+# Two rows of 30 MB, which differ by a few bytes in the middle.
+run("long", "init")
+text = random.Random(2).randbytes(30_000_000)
+edited = text[:1_000_001] + b"new" + text[1_000_001:]
+run("long", "put", "a", input=text)
+run("long", "put", "b", input=edited)
+assert report("long")["stored bytes"] < len(text) + 1000
+assert run("long", "remove", "a").startswith(b"promoted b")
+assert run("long", "get", "b") == edited
