@@ -4,6 +4,8 @@
 //     the new text
 //     varint: where in the anchor to copy from
 //     varint: how many bytes to copy
+part proofs/delta
+
 import leb128
 
 // The shortest match that's worth a step, and the size of the pieces that are looked up.
@@ -12,14 +14,26 @@ const min_match = 8
 // A longer anchor has only some of its pieces indexed, evenly spaced, which bounds the memory.
 const max_indexed = 1 << 20
 
-data Step { new_text: [u8], from: Size, size: Size }
+// The row that a delta stands for, if it's well formed and stays inside its anchor.
+pub spec fn spelled(anchor: [u8], delta: [u8]) -> List<u8>? {
+  decreases delta.size
 
-fn put_step(edit delta: List<u8>, step: Step) {
-  leb128.put(edit delta, u64(step.new_text.size))
-  delta.extend(step.new_text)
-  leb128.put(edit delta, u64(step.from))
-  leb128.put(edit delta, u64(step.size))
+  if delta.size == 0 { return [] }
+  text_start = leb128.end(delta, 0)
+  text_end = text_start + Int(leb128.first(delta))
+  if text_start == 0 or text_end > delta.size { return none }
+  from_onward = delta[text_end..]
+  if leb128.end(from_onward, 0) == 0 { return none }
+  size_onward = from_onward[leb128.end(from_onward, 0)..]
+  if leb128.end(size_onward, 0) == 0 { return none }
+  from = Int(leb128.first(from_onward))
+  to = from + Int(leb128.first(size_onward))
+  if to > anchor.size { return none }
+  more = try spelled(anchor, size_onward[leb128.end(size_onward, 0)..])
+  delta[text_start..text_end] + anchor[from..to] + more
 }
+
+data Step { new_text: [u8], from: Size, size: Size }
 
 // Returns the number at the start of `input`, and the bytes after it.
 fn read_size(input: [u8]) -> (Size, [u8])? {
@@ -39,8 +53,16 @@ fn read_step(delta: [u8]) -> (Step, [u8])? {
 
 // Returns the row that `delta` spells, or none if it isn't a delta from this anchor.
 pub fn apply(anchor: [u8], delta: [u8]) -> List<u8>? {
+  claim result == spelled(anchor, delta)
+
   var row = List<u8>(), rest = delta
   while not rest.is_empty() {
+    invariant if spelled(anchor, rest) is some(more) {
+      spelled(anchor, delta) == row + more
+    } else {
+      spelled(anchor, delta) is none
+    }
+
     (step, after_step) = try read_step(rest)
     if step.from + step.size > anchor.size { return none }
     row.extend(step.new_text)
@@ -83,6 +105,8 @@ fn match_at(anchor: [u8], from: Size, text: [u8]) -> Match {
 }
 
 fn common_suffix_size(a: [u8], b: [u8]) -> Size {
+  claim result <= min(a.size, b.size) and a[a.size - result..] == b[b.size - result..]
+
   var size = 0
   while size < min(a.size, b.size) and a[a.size - 1 - size] == b[b.size - 1 - size] { size += 1 }
   size
@@ -91,23 +115,47 @@ fn common_suffix_size(a: [u8], b: [u8]) -> Size {
 // Looks in the anchor for the start of `text`: at `expected`, and where the hash table points.
 fn Encoder.find(self, text: [u8], expected: Size) -> Match {
   require text.size >= min_match
+  claim result.from + result.size <= @anchor.size and result.size <= text.size
+  claim @anchor[result.from..result.from + result.size] == text[..result.size]
 
   in_line = match_at(@anchor, expected, text)
   moved = match_at(@anchor, @positions[slot_of(text, 0, @positions.size)], text)
   if moved.size > in_line.size { moved } else { in_line }
 }
 
+fn Encoder.put_step(self, edit delta: List<u8>, step: Step) {
+  proved require step.from + step.size <= @anchor.size and spelled(@anchor, delta) is not none
+  claim if spelled(@anchor, old delta) is some(start) {
+    spelled(@anchor, delta) == start + step.new_text + @anchor[step.from..step.from + step.size]
+  }
+
+  proof step_reads_back(@anchor, step.new_text, step.from, step.size)
+  proof spells_in_parts(@anchor, delta, step_bytes(step.new_text, step.from, step.size))
+  leb128.put(edit delta, u64(step.new_text.size))
+  delta.extend(step.new_text)
+  leb128.put(edit delta, u64(step.from))
+  leb128.put(edit delta, u64(step.size))
+  prove delta == old delta + step_bytes(step.new_text, step.from, step.size)
+}
+
 // Returns a delta that spells `row`.
 pub fn Encoder.encode(self, row: [u8]) -> List<u8> {
+  claim spelled(@anchor, result) == row
+
   // `expected` is where the anchor would be if the new text replaced just as many bytes. Trying it
   // keeps the two in line when the anchor repeats itself.
   var delta = List<u8>(), done = 0, at = 0, expected = 0
   while at + min_match <= row.size {
+    invariant 0 <= done <= at <= row.size
+    invariant spelled(@anchor, delta) == row[..done]
+
     found = @find(row[at..], expected)
     if found.size >= min_match {
       // The match may have begun at a piece that isn't in the table.
       back = common_suffix_size(@anchor[..found.from], row[done..at])
-      put_step(edit delta, Step {
+      prove row[..done] + row[done..at - back] + @anchor[found.from - back..found.from + found.size]
+        == row[..at + found.size]
+      @put_step(edit delta, Step {
         new_text: row[done..at - back],
         from: found.from - back,
         size: back + found.size,
@@ -123,7 +171,7 @@ pub fn Encoder.encode(self, row: [u8]) -> List<u8> {
   }
 
   if done < row.size {
-    put_step(edit delta, Step { new_text: row[done..], from: 0, size: 0 })
+    @put_step(edit delta, Step { new_text: row[done..], from: 0, size: 0 })
   }
 
   delta
