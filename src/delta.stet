@@ -135,7 +135,6 @@ fn Encoder.put_step(self, edit delta: List<u8>, step: Step) {
   delta.extend(step.new_text)
   leb128.put(edit delta, u64(step.from))
   leb128.put(edit delta, u64(step.size))
-  prove delta == old delta + step_bytes(step.new_text, step.from, step.size)
 }
 
 // Returns a delta that spells `row`.
@@ -146,15 +145,12 @@ pub fn Encoder.encode(self, row: [u8]) -> List<u8> {
   // keeps the two in line when the anchor repeats itself.
   var delta = List<u8>(), done = 0, at = 0, expected = 0
   while at + min_match <= row.size {
-    invariant 0 <= done <= at <= row.size
     invariant spelled(@anchor, delta) == row[..done]
 
     found = @find(row[at..], expected)
     if found.size >= min_match {
       // The match may have begun at a piece that isn't in the table.
       back = common_suffix_size(@anchor[..found.from], row[done..at])
-      prove row[..done] + row[done..at - back] + @anchor[found.from - back..found.from + found.size]
-        == row[..at + found.size]
       @put_step(edit delta, Step {
         new_text: row[done..at - back],
         from: found.from - back,

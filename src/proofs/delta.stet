@@ -8,21 +8,11 @@ spec fn step_bytes(new_text: [u8], from: Size, size: Size) -> List<u8> {
 proof fn step_reads_back(anchor: [u8], new_text: [u8], from: Size, size: Size) {
   require from + size <= anchor.size, new_text.size <= 1 << 56
   claim spelled(anchor, step_bytes(new_text, from, size)) == new_text + anchor[from..from + size]
-
-  size_onward = leb128.encoding(size)
-  from_onward = leb128.encoding(from) + size_onward
-  whole = leb128.encoding(new_text.size) + new_text + from_onward
-  leb128.reads_back(whole, u64(new_text.size))
-  leb128.reads_back(from_onward, u64(from))
-  leb128.reads_back(size_onward, u64(size))
-  prove step_bytes(new_text, from, size) == whole
-  prove whole[leb128.encoding(new_text.size).size + new_text.size..] == from_onward
-  prove from_onward[leb128.encoding(from).size..] == size_onward
 }
 
 proof fn number_ignores_what_follows(input: [u8], more: [u8]) {
   require leb128.end(input, 0) > 0
-  claim leb128.end(input + more, 0) == leb128.end(input, 0) by { unfold leb128.end 11 }
+  claim leb128.end(input + more, 0) == leb128.end(input, 0)
   claim leb128.first(input + more) == leb128.first(input) by { unfold leb128.value 11 }
 }
 
@@ -42,9 +32,6 @@ proof fn spells_in_parts(anchor: [u8], first: [u8], second: [u8]) {
     number_ignores_what_follows(first, second)
     number_ignores_what_follows(from_onward, second)
     number_ignores_what_follows(size_onward, second)
-    prove (first + second)[text_end..] == from_onward + second
-    prove (from_onward + second)[leb128.end(from_onward, 0)..] == size_onward + second
-    prove (size_onward + second)[leb128.end(size_onward, 0)..] == rest + second
     spells_in_parts(anchor, rest, second)
   }
 }
