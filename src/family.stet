@@ -20,7 +20,22 @@ pub fn Family.stored_size(self) -> Int {
   @anchor.text.size + @dependents.sum(dependent => dependent.delta.size)
 }
 
+// One of the family's rows has this key, and reads as this text.
+spec fn has_row(family: Family, key: Key, text: [u8]) -> Bool {
+  (family.anchor.owner == key and family.anchor.text == text)
+    or has_dependent(family.anchor.text, family.dependents, key, text)
+}
+
+spec fn has_dependent(anchor: [u8], dependents: [Dependent], key: Key, text: [u8]) -> Bool {
+  any dependent in dependents {
+    dependent.key == key and delta.spelled(anchor, dependent.delta) == text
+  }
+}
+
 pub fn rebuild(anchor: Anchor, changes: [u8]) -> List<u8> {
+  claim fails == (delta.spelled(anchor.text, changes) is none)
+  claim if succeeds { delta.spelled(anchor.text, changes) == result }
+
   delta.apply(anchor.text, changes)
     else fail Damaged { problem: "a difference doesn't fit its anchor" }
 }
@@ -28,11 +43,23 @@ pub fn rebuild(anchor: Anchor, changes: [u8]) -> List<u8> {
 // Returns the same dependents' rows, with the one at `heir` as the anchor of the rest.
 fn Family.promoted(self, heir: Size) -> Family {
   require heir < @dependents.size
+  claim if succeeds { result.anchor.owner == @dependents[heir].key }
+  claim if succeeds {
+    every key: Key, text: List<u8> {
+      has_row(result, key, text) == has_dependent(@anchor.text, @dependents, key, text)
+    }
+  }
 
   text = rebuild(@anchor, @dependents[heir].delta)
   encoder = Encoder(text)
   var dependents = List<Dependent>()
   for at, dependent in @dependents {
+    invariant every key: Key, row: List<u8> {
+      has_dependent(@anchor.text, @dependents[..at], key, row)
+        == (has_dependent(text, dependents, key, row)
+          or (heir < at and key == @dependents[heir].key and row == text))
+    }
+
     if at == heir { continue }
     changes = encoder.encode(rebuild(@anchor, dependent.delta))
     dependents.push(Dependent { key: dependent.key, delta: changes })
@@ -45,6 +72,11 @@ fn Family.promoted(self, heir: Size) -> Family {
 // nearest to the anchor and a scattering of the rest. The first few by key wouldn't do: removing
 // rows in order would then remove each heir next, and re-encode the family every time.
 fn Family.heirs(self, edited: Key?) -> List<Size> {
+  claim every at in result { at < @dependents.size and @dependents[at].key != edited }
+  claim if @dependents.size <= 32 {
+    every at, dependent in @dependents { dependent.key == edited or result.has(at) }
+  }
+
   others =
     List<Size>.filled_by(@dependents.size, at => at).filter(at => @dependents[at].key != edited)
   if others.size <= max_heirs { return others }
@@ -64,8 +96,44 @@ pub fn Weighing.promotes(self) -> Bool { @promoted_size <= @hidden_size }
 // Returns the family as it should be stored, given that its anchor has lost its row, and why.
 // The row that's being `edited` isn't promoted, so there has to be another dependent.
 pub fn Family.remedied(self, edited: Key?) -> (Family, Weighing) {
+  require @anchor.owner is none
+
+  // No row is lost, added or changed.
+  claim if succeeds {
+    every key: Key, text: List<u8> { has_row(result.0, key, text) == has_row(self, key, text) }
+  }
+
+  // The weighing says truly what was chosen, and that's the smaller.
+  claim if succeeds {
+    result.1.hidden_size == @stored_size()
+      and result.0.stored_size() == min(result.1.hidden_size, result.1.promoted_size)
+      and if result.1.promotes() {
+        result.0.anchor.owner == result.1.heir and result.1.heir != edited
+      } else {
+        result.0 == self
+      }
+  }
+
+  // In a family of up to 32, no other row's promotion would take fewer bytes.
+  claim if succeeds and @dependents.size <= 32 {
+    every at, dependent in @dependents {
+      dependent.key == edited or result.0.stored_size() <= @promoted(at).stored_size()
+    }
+  }
+
   var best: Family? = none
-  for heir in @heirs(edited) {
+  heirs = @heirs(edited)
+  for tried, heir in heirs {
+    invariant if best is some(so_far) {
+      so_far.anchor.owner != edited
+        and (every at in heirs[..tried] { so_far.stored_size() <= @promoted(at).stored_size() })
+        and every key: Key, text: List<u8> {
+          has_row(so_far, key, text) == has_row(self, key, text)
+        }
+    } else {
+      tried == 0
+    }
+
     promoted = @promoted(heir)
     if best is not some(so_far) or promoted.stored_size() < so_far.stored_size() { best = promoted }
   }
@@ -84,11 +152,24 @@ pub fn Family.remedied(self, edited: Key?) -> (Family, Weighing) {
 // that anchor's family. A row goes with it if that at least halves its difference.
 fn Family.split(self, founder: Size) -> (Family, Family) {
   require founder < @dependents.size
+  claim if succeeds { result.0.anchor == @anchor }
+  claim if succeeds {
+    every key: Key, text: List<u8> {
+      has_row(self, key, text) == (has_row(result.0, key, text) or has_row(result.1, key, text))
+    }
+  }
 
   text = rebuild(@anchor, @dependents[founder].delta)
   encoder = Encoder(text)
   var staying = List<Dependent>(), leaving = List<Dependent>()
   for at, dependent in @dependents {
+    invariant every key: Key, row: List<u8> {
+      has_dependent(@anchor.text, @dependents[..at], key, row)
+        == (has_dependent(@anchor.text, staying, key, row)
+          or has_dependent(text, leaving, key, row)
+          or (founder < at and key == @dependents[founder].key and row == text))
+    }
+
     if at == founder { continue }
     changes = encoder.encode(rebuild(@anchor, dependent.delta))
     if 2 * changes.size <= dependent.delta.size {
@@ -119,8 +200,27 @@ fn Family.founders(self) -> List<Key> {
 // Gives new anchors to groups of dependents that have drifted away together, where that saves
 // bytes. Removes those rows from this family, and returns their new families.
 pub fn Family.regroup(edit self) -> List<Family> {
+  // No row is lost, added or changed, and they never take more bytes than they did.
+  claim if succeeds {
+    every name: Key, text: List<u8> {
+      has_row(old self, name, text)
+        == (has_row(self, name, text) or any group in result { has_row(group, name, text) })
+    }
+  }
+
+  claim if succeeds {
+    @stored_size() + result.sum(group => group.stored_size()) <= (old self).stored_size()
+  }
+
   var founded = List<Family>()
   for key in @founders() {
+    invariant every name: Key, text: List<u8> {
+      has_row(old self, name, text)
+        == (has_row(self, name, text) or any group in founded { has_row(group, name, text) })
+    }
+
+    invariant @stored_size() + founded.sum(group => group.stored_size()) <= (old self).stored_size()
+
     founder = @dependents.find_where(dependent => dependent.key == key) else continue
     (rest, group) = @split(founder)
     if rest.stored_size() + group.stored_size() + anchor_overhead < @stored_size() {
