@@ -111,12 +111,17 @@ fn open_to_write(folder: Path) -> io.File {
 }
 
 fn roll_back(folder: Path, file: io.File, journal: Journal) {
+  claim before io.remove(_, _) { write_pages returned _ }
+
   file.resize(journal.page_count * page_size)
   write_pages(file, journal.originals)
   io.remove("{folder}/journal")
 }
 
 fn write_pages(file: io.File, pages: Map<Size, List<u8>>) {
+  claim if succeeds { io.File.sync returned _ }
+  claim before io.File.write_at(_, _, _) { io.File.sync never called }
+
   for number in pages.keys().sorted() { file.write_at(number * page_size, pages[number]) }
   file.sync()
 }
@@ -151,6 +156,17 @@ pub fn PageFile.write(edit self, number: Size, body: [u8]) {
 
 // Makes the changes durable, and lets the next command have its turn.
 pub fn PageFile.commit(take self) {
+  // Nothing is written in place until a journal is saved that has every page it overwrites.
+  claim before write_pages(_, pages) {
+    last encode_journal(undo) returned saved
+      and (any io.save(_, contents, _) returned _ { contents == saved })
+      and every number, _ in pages { number >= undo.page_count or undo.originals.has(number) }
+  }
+
+  // The journal stays until the pages are on the disk.
+  claim before io.remove(_, _) { write_pages returned _ }
+  claim never uses files except [files.read, io.save, write_pages, io.remove]
+
   var journal = Journal { page_count: @committed.page_count }
   for number, page in @changed {
     if number >= journal.page_count { continue }

@@ -3,8 +3,12 @@ import ./damage { Damaged }
 import ./family { Dependent, Family, Weighing }
 import ./records { Anchor, AnchorId, Key, Records, Row }
 import ./search
+import ./trees { Trees }
 
 pub fn get(edit records: Records, key: Key) -> List<u8>? {
+  // A row comes from at most two stored records.
+  claim Trees.get.calls.size <= 2 and Trees.scan never called
+
   row = try records.row(key)
   text_of(edit records, row)
 }
