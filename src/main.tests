@@ -158,6 +158,19 @@ test "whatever fails as a dependent is promoted, no other is stranded" with scen
   })
 }
 
+test "whatever fails as an import picks new anchors, it's all there or none is" with scenarios {
+  with_store(() => {
+    import_shades()
+    french = List.filled_by(20, i => "shade{5 * i}\t{catalog.record(1, 1, i)}\n")
+    check_all_or_nothing("s import", french.join(""), reads: ["s export", "s check"])
+    expect output_of("report").contains("whole                      2\n")
+  })
+}
+
+test "whatever fails as a store is made, it's whole or isn't there" with scenarios {
+  scenarios.run(main, autostart: false, () => check_all_or_nothing("s init", reads: ["s check"]))
+}
+
 test "a changed or missing byte is found, and is never read as a row" (position: u32, cuts: Bool)
     with scenarios {
   with_store(() => {

@@ -34,6 +34,9 @@ test "a store has to be made, and only once" {
   expect initials(:writable) fails FolderProblem.no_store
   create_store()
   expect create_store() fails FolderProblem.already_a_store
+
+  io.rename("store/pages", "store/journal")
+  expect create_store() fails FolderProblem.already_a_store
 }
 
 test "a power cut at any point leaves the old pages or the new ones" {
@@ -47,6 +50,17 @@ test "a power cut at any point leaves the old pages or the new ones" {
   expect seen == "ABC" or (seen == "ab" and not is_done)
   expect initials(:writable) == seen
   expect not io.exists("store/journal") and initials(:read_only) == seen
+}
+
+test "a change that finds the disk full is undone, and works once there's room" {
+  create_store()
+  Fs.free_bytes = each(0, page_size, 2 * page_size + 1000)
+  expect change_store() fails io.Error { reason: :full, .. }
+  expect initials(:read_only) == "ab"
+
+  Fs.free_bytes = 1_000_000
+  change_store()
+  expect initials(:read_only) == "ABC"
 }
 
 test "a page that's altered or out of place is damage" {
