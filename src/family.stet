@@ -32,6 +32,13 @@ spec fn has_dependent(anchor: [u8], dependents: [Dependent], key: Key, text: [u8
   }
 }
 
+// Every difference fits the anchor, so nothing here has a reason to fail.
+spec fn is_sound(family: Family) -> Bool {
+  every dependent in family.dependents {
+    delta.spelled(family.anchor.text, dependent.delta) is not none
+  }
+}
+
 pub fn rebuild(anchor: Anchor, changes: [u8]) -> List<u8> {
   claim fails == (delta.spelled(anchor.text, changes) is none)
   claim if succeeds { delta.spelled(anchor.text, changes) == result }
@@ -43,6 +50,7 @@ pub fn rebuild(anchor: Anchor, changes: [u8]) -> List<u8> {
 // Returns the same dependents' rows, with the one at `heir` as the anchor of the rest.
 fn Family.promoted(self, heir: Size) -> Family {
   require heir < @dependents.size
+  claim if is_sound(self) { succeeds }
   claim if succeeds { result.anchor.owner == @dependents[heir].key }
   claim if succeeds {
     every key: Key, text: List<u8> {
@@ -96,7 +104,8 @@ pub fn Weighing.promotes(self) -> Bool { @promoted_size <= @hidden_size }
 // Returns the family as it should be stored, given that its anchor has lost its row, and why.
 // The row that's being `edited` isn't promoted, so there has to be another dependent.
 pub fn Family.remedied(self, edited: Key?) -> (Family, Weighing) {
-  require @anchor.owner is none
+  require @anchor.owner is none, @dependents.any(dependent => dependent.key != edited)
+  claim if is_sound(self) { succeeds }
 
   // No row is lost, added or changed.
   claim if succeeds {
@@ -138,7 +147,7 @@ pub fn Family.remedied(self, edited: Key?) -> (Family, Weighing) {
     if best is not some(so_far) or promoted.stored_size() < so_far.stored_size() { best = promoted }
   }
 
-  cheapest = best else panic("an anchor is only kept for a row other than the edited one")
+  cheapest = best else panic("there's a dependent to try")
   weighing = Weighing {
     hidden_size: @stored_size(),
     promoted_size: cheapest.stored_size(),
@@ -152,6 +161,7 @@ pub fn Family.remedied(self, edited: Key?) -> (Family, Weighing) {
 // that anchor's family. A row goes with it if that at least halves its difference.
 fn Family.split(self, founder: Size) -> (Family, Family) {
   require founder < @dependents.size
+  claim if is_sound(self) { succeeds and is_sound(result.0) }
   claim if succeeds { result.0.anchor == @anchor }
   claim if succeeds {
     every key: Key, text: List<u8> {
@@ -200,6 +210,8 @@ fn Family.founders(self) -> List<Key> {
 // Gives new anchors to groups of dependents that have drifted away together, where that saves
 // bytes. Removes those rows from this family, and returns their new families.
 pub fn Family.regroup(edit self) -> List<Family> {
+  claim if is_sound(old self) { succeeds }
+
   // No row is lost, added or changed, and they never take more bytes than they did.
   claim if succeeds {
     every name: Key, text: List<u8> {
@@ -214,6 +226,7 @@ pub fn Family.regroup(edit self) -> List<Family> {
 
   var founded = List<Family>()
   for key in @founders() {
+    invariant if is_sound(old self) { is_sound(self) }
     invariant every name: Key, text: List<u8> {
       has_row(old self, name, text)
         == (has_row(self, name, text) or any group in founded { has_row(group, name, text) })
