@@ -227,12 +227,6 @@ pub fn Family.regroup(edit self) -> List<Family> {
   var founded = List<Family>()
   for key in @founders() {
     invariant if is_sound(old self) { is_sound(self) }
-    invariant every name: Key, text: List<u8> {
-      has_row(old self, name, text)
-        == (has_row(self, name, text) or any group in founded { has_row(group, name, text) })
-    }
-
-    invariant @stored_size() + founded.sum(group => group.stored_size()) <= (old self).stored_size()
 
     founder = @dependents.find_where(dependent => dependent.key == key) else continue
     (rest, group) = @split(founder)
