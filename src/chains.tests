@@ -80,3 +80,8 @@ test "a chain that runs in a circle is damage" {
   chains.pages.write(1, link_body(1, "again"))
   expect chains.read(1) fails Damaged { problem: "the chain at page 1 has no end" }
 }
+
+test "a file in another format is refused" {
+  page_file.create("store", ["rowdiff 2\n".bytes])
+  expect open("store", :read_only) fails Damaged { problem: "the file isn't in this format" }
+}

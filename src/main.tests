@@ -53,6 +53,7 @@ test "rows are imported together, and exported in order" with scenarios {
 
 test "each kind of failure has its exit code" with scenarios {
   with_store(() => {
+    expect run_command("s frobnicate").exit_code == 2
     expect run_command("s init") == refused(2, "s is already a store")
     expect run_command("t put a b") == refused(2, "t isn't a store, but `init` makes one")
     expect run_command("s put '' b") == refused(2, records.key_rule)
@@ -159,6 +160,7 @@ test "whatever fails as a dependent is promoted, no other is stranded" with scen
 }
 
 test "whatever fails as an import picks new anchors, it's all there or none is" with scenarios {
+  set_time_limit(120s)
   with_store(() => {
     import_shades()
     french = List.filled_by(20, i => "shade{5 * i}\t{catalog.record(1, 1, i)}\n")

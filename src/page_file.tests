@@ -82,3 +82,9 @@ test "a damaged journal isn't rolled back" {
   expect initials(:writable) fails Damaged { problem: "the journal can't be read" }
   expect io.read("store/pages").size == 2 * page_size
 }
+
+test "a journal that's for a longer file isn't rolled back" {
+  create_store()
+  io.save("store/journal", encode_journal(Journal { page_count: 3 }))
+  expect initials(:writable) fails Damaged { problem: "the file is cut short" }
+}

@@ -97,3 +97,10 @@ test "the check finds keys that are out of order, and pages that are lost" {
   trees.nodes[root].entries.reverse()
   expect trees.check([root, 2]) fails Damaged { problem: "the node at page 1 is malformed" }
 }
+
+test "a node that can't be read, or a branch with one child, is damage" {
+  var trees = new_trees()
+  lone = bytes.encode(Node { height: 1, entries: [branch_entry("", 2)] })
+  trees.chains.write(root, if each(true, false) { lone } else { lone[..3] })
+  expect trees.get(root, "a") fails Damaged { problem: "the node at page 1 is malformed" }
+}
