@@ -17,3 +17,22 @@
    dependent is ever stranded. A change that was reported as done stays done.
 6. A damaged file is reported as damaged, and never read as a wrong row.
 7. The report's numbers are true.
+
+## Other rules that a user would notice
+- A key is UTF-8 text that isn't empty, has no control characters, and doesn't start with a
+  byte-order mark. Keys are compared and listed by their bytes.
+- A row is stored as a difference only if that takes at most half its size. Otherwise it's stored
+  whole, and can be an anchor. The search goes by samples, so it can miss the best anchor.
+- A row that's stored whole stays whole until it's edited, even if a similar row comes later.
+- An anchor's dependents are reviewed after about half as many changes as there are of them, and
+  sooner if the changes are large. Rows that have drifted together get their new anchor then, and
+  a hidden copy is weighed against promotion again. So an edit can change how other rows are stored.
+- A hidden copy keeps a removed or edited row's old text in the file. It goes with its last
+  dependent, if not before.
+- Putting the text that a row already has changes nothing.
+- In an import, a later line for the same key wins, a carriage return is part of its row, and a
+  blank line is an error. The last line needs no line feed, and a leading byte-order mark is dropped.
+- The file never shrinks. Freed pages are wiped and used again.
+- Readers share a store, and a writer waits to have it alone.
+- A command holds its whole input or output in memory, and prints nothing if it fails.
+- A command that exits with 4 or is killed may still have made its whole change.
