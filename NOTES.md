@@ -32,6 +32,10 @@
 - Putting the text that a row already has changes nothing.
 - In an import, a later line for the same key wins, a carriage return is part of its row, and a
   blank line is an error. The last line needs no line feed, and a leading byte-order mark is dropped.
+- A copy of the folder that's made during a change has one commit's rows, or is reported as damaged.
+  A whole earlier copy that's put back is a sound store, and nothing shows that it's old.
+- A store from before there were ledgers gets one at its next change, and older builds then refuse
+  it. Until then each command reads all of it, and a page from an earlier commit can go unnoticed.
 - The file never shrinks. Freed pages are wiped and used again.
 - Readers share a store, and a writer waits to have it alone.
 - A command holds its whole input or output in memory, and prints nothing if it fails.

@@ -1,9 +1,11 @@
 // Byte strings of any length, each kept in a chain of pages and known by its first page.
 //
-// Page 0 is the header. Every other page has the number of the next page in its chain (8 bytes),
-// the size of its part of the string (2 bytes), and that part. The free pages are a chain too.
+// Page 0 is the header, and the last pages are the ledger. Every other page has the number of the
+// next page in its chain (8 bytes), the size of its part of the string (2 bytes), and that part.
+// The free pages are a chain too.
 import bytes { Bytes }
 import ./damage { Damaged }
+import ./ledger { Ledger }
 import ./page_file { Access, PageFile }
 
 const magic = "rowdiff 1\n"
@@ -15,14 +17,17 @@ pub const page_room = page_file.body_size - link_size
 // No chain has the header in it, so its number can stand for the end of one.
 const no_page = 0
 
-data Header { page_count: Size, first_free: Size = no_page }
+data Header { page_count: Size, first_free: Size = no_page, ledger_seal: u32? = none }
 Header is Bytes
 
 data Link { next: Size, part: List<u8> }
 
-pub type Chains { pages: PageFile, first_free: Size }
+pub type Chains { pages: PageFile, ledger: Ledger, first_free: Size }
 
-fn header_body(header: Header) -> List<u8> { magic.bytes + bytes.encode(header) }
+fn header_body(listed: Ledger, first_free: Size) -> List<u8> {
+  header = Header { page_count: listed.page_count(), first_free, ledger_seal: listed.seal() }
+  magic.bytes + bytes.encode(header)
+}
 
 fn link_body(next: Size, part: [u8]) -> List<u8> {
   require part.size <= page_room
@@ -37,9 +42,10 @@ fn parse_link(body: [u8]) -> Link? {
 
 // Makes a store that has these short strings, at pages 1, 2 and so on.
 pub fn create(folder: Path, strings: [List<u8>]) {
-  var bodies: List<List<u8>> = [header_body(Header { page_count: strings.size + 1 })]
-  for string in strings { bodies.push(link_body(no_page, string)) }
-  page_file.create(folder, bodies)
+  links = strings.map(string => link_body(no_page, string))
+  var listed = Ledger()
+  for at, body in links { listed.note(at + 1, body) }
+  page_file.create(folder, [header_body(listed, no_page)] + links + listed.bodies())
 }
 
 pub fn open(folder: Path, access: Access) -> Chains {
@@ -48,30 +54,41 @@ pub fn open(folder: Path, access: Access) -> Chains {
   var at = magic.size
   header = bytes.try_decode_at<Header>(body, edit at)
   if not body.starts_with(magic) { fail Damaged { problem: "the file isn't in this format" } }
-  Header { page_count, first_free } = header
+  Header { page_count, first_free, ledger_seal } = header
     else fail Damaged { problem: "the header can't be read" }
-  if page_count != pages.page_count {
-    fail Damaged { problem: "the file has {pages.page_count} pages, and should have {page_count}" }
-  }
-
-  Chains { pages, first_free }
+  listed = ledger.load(pages, page_count, ledger_seal)
+  Chains { pages, ledger: listed, first_free }
 }
 
 pub fn Chains.commit(take self) {
-  header = Header { page_count: @pages.page_count, first_free: @first_free }
-  @pages.write(0, header_body(header))
+  @pages.write(0, header_body(@ledger, @first_free))
+  for at, body in @ledger.bodies() { @pages.write(@page_count() + at, body) }
   (take @pages).commit()
 }
 
-pub fn Chains.page_count(self) -> Size { @pages.page_count }
+// With the header, and without the ledger.
+pub fn Chains.page_count(self) -> Size { @ledger.page_count() }
+
+pub fn Chains.file_size(self) -> Int { @pages.page_count * page_file.page_size }
 
 fn Chains.link(self, number: Size) -> Link {
-  parse_link(@pages.read(number)) else fail Damaged { problem: "page {number} isn't in a chain" }
+  body = @pages.read(number)
+  if not @ledger.lists(number, body) {
+    fail Damaged { problem: "page {number} and the ledger are from different commits" }
+  }
+
+  parse_link(body) else fail Damaged { problem: "page {number} isn't in a chain" }
+}
+
+fn Chains.set_link(edit self, number: Size, next: Size, part: [u8]) {
+  body = link_body(next, part)
+  @pages.write(number, body)
+  @ledger.note(number, body)
 }
 
 fn Chains.walk(self, first: Size, visit: fn(Size, [u8])) {
   var number = first
-  for _ in 0..@pages.page_count {
+  for _ in 0..@page_count() {
     if number == no_page { return }
     link = @link(number)
     visit(number, link.part)
@@ -97,18 +114,18 @@ pub fn Chains.free_pages(self) -> List<Size> { @pages_of(@first_free) }
 
 // Starts a chain that holds an empty string. The file only grows if no page is free.
 pub fn Chains.add(edit self) -> Size {
-  var number = @pages.page_count
+  var number = @page_count()
   if @first_free != no_page {
     number = @first_free
     @first_free = @link(number).next
   }
 
-  @pages.write(number, link_body(no_page, []))
+  @set_link(number, no_page, [])
   number
 }
 
 fn Chains.free_page(edit self, number: Size) {
-  @pages.write(number, link_body(@first_free, []))
+  @set_link(number, @first_free, [])
   @first_free = number
 }
 
@@ -124,6 +141,6 @@ pub fn Chains.write(edit self, first: Size, string: [u8]) {
   for number in reverse numbers[needed..] { @free_page(number) }
   for i in 0..needed {
     next = if i + 1 < needed { numbers[i + 1] } else { no_page }
-    @pages.write(numbers[i], link_body(next, string[i * page_room..].first_items(page_room)))
+    @set_link(numbers[i], next, string[i * page_room..].first_items(page_room))
   }
 }

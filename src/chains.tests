@@ -71,17 +71,59 @@ test "a file that has lost whole pages is damaged" {
   new_chains().commit()
   Fs.files["store/pages"].truncate(page_file.page_size)
   expect open("store", :read_only) fails Damaged {
-    problem: "the file has 1 pages, and should have 2",
+    problem: "the file has 1 pages, and should have 3",
   }
 }
 
 test "a chain that runs in a circle is damage" {
   var chains = new_chains()
-  chains.pages.write(1, link_body(1, "again"))
+  chains.set_link(1, 1, "again")
   expect chains.read(1) fails Damaged { problem: "the chain at page 1 has no end" }
 }
 
 test "a file in another format is refused" {
   page_file.create("store", ["rowdiff 2\n".bytes])
   expect open("store", :read_only) fails Damaged { problem: "the file isn't in this format" }
+}
+
+test "a ledger of several pages moves along as the file grows, and each of them is checked" {
+  var chains = new_chains()
+  long = List.filled_by(1100 * page_room, i => u8.wrap(i))
+  chains.write(1, long)
+  chains.commit()
+  earlier = copy Fs.files["store/pages"]
+  expect earlier.size == (1 + 1100 + 2) * page_file.page_size
+
+  chains = open("store", :writable)
+  expect chains.read(1) == long
+  chains.write(1, long[1..])
+  chains.commit()
+  expect open("store", :read_only).read(1) == long[1..]
+
+  start = each(0, 1101, 1102) * page_file.page_size
+  for at in start..start + page_file.page_size { Fs.files["store/pages"][at] = earlier[at] }
+  expect open("store", :read_only) fails Damaged {
+    problem: "the header and the ledger are from different commits",
+  }
+}
+
+fn saved_string() -> List<u8> { open("store", :read_only).read(1) }
+
+data FirstHeader { page_count: Size, first_free: Size }
+FirstHeader is Bytes
+
+test "a store from before there were ledgers is read, and gets one at its next commit" {
+  header = magic.bytes + bytes.encode(FirstHeader { page_count: 2, first_free: no_page })
+  page_file.create("store", [header, link_body(no_page, "first")])
+  earlier = copy Fs.files["store/pages"]
+  expect saved_string() == "first".bytes
+
+  var chains = open("store", :writable)
+  chains.write(1, "second")
+  chains.commit()
+  expect saved_string() == "second".bytes
+
+  start = each(0, 1) * page_file.page_size
+  for at in start..start + page_file.page_size { Fs.files["store/pages"][at] = earlier[at] }
+  expect saved_string() fails Damaged { .. }
 }

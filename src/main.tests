@@ -131,16 +131,16 @@ test "the listing and the report, worked by hand" with scenarios {
       row bytes                  801
       stored bytes               422
       saved bytes                379  (47.3%)
-      file bytes              28,672
+      file bytes              32,768
         free                       0
 
       """
-    expect read_file_bytes("s/pages")?.size == 28_672
+    expect read_file_bytes("s/pages")?.size == 32_768
 
     _ = output_of("put long", catalog.prose(8, 9000))
     _ = output_of("remove long")
     expect output_of("report")
-      .ends_with("file bytes              45,056\n  free                  16,384\n")
+      .ends_with("file bytes              49,152\n  free                  16,384\n")
   })
 }
 
@@ -189,6 +189,76 @@ test "a changed or missing byte is found, and is never read as a row" (position:
     exported = run_command("s export")
     expect exported == CommandResult { stdout: rows }
       or (exported.exit_code == 3 and exported.stdout == "")
+  })
+}
+
+// What a store held after one of its commits.
+data Snapshot { pages: List<List<u8>>, rows: Text }
+
+fn snapshot() -> Snapshot {
+  file = read_file_bytes("s/pages") else panic("init makes it")
+  Snapshot {
+    pages: file.chunks(page_file.page_size).map(page => copy page),
+    rows: output_of("export"),
+  }
+}
+
+// Rows and anchors are replaced, a chain is rewritten in place, and the file grows and frees pages.
+fn history() -> List<Snapshot> {
+  import_hub()
+  _ = output_of("put long", catalog.prose(8, 5000))
+  [
+    ("put spoke0", catalog.prose(0, 100)),
+    ("put long", catalog.prose(9, 5000)),
+    ("remove hub", ""),
+  ].map(((command, row)) => {
+    _ = output_of(command, row)
+    snapshot()
+  })
+}
+
+test "a sound page from an earlier commit is found, and is never read as a row" with scenarios {
+  with_store(() => {
+    [first, second, latest] = history() else panic("there are three commits")
+    for earlier in [first, second] {
+      for number, stale in earlier.pages {
+        if stale == latest.pages[number] { continue }
+        var pages = copy latest.pages
+        pages[number] = stale
+        write_file("s/pages", pages.join([]))
+
+        exported = run_command("s export")
+        expect exported == CommandResult { stdout: latest.rows }
+          or (exported.exit_code == 3 and exported.stdout == "")
+        expect run_command("s check").exit_code == 3
+
+        // A later change doesn't make the page pass for a current one.
+        _ = run_command("s put other row")
+        expect run_command("s check").exit_code == 3
+      }
+    }
+  })
+}
+
+type Commit = Int where 0 <= it < 3
+
+// Each page is copied at a time of its own, and so is the file's size.
+test "a copy made during changes has one commit's rows, or is damaged" (
+  size_from: Commit,
+  pages_from: [Commit; 16],
+) with scenarios {
+  with_store(() => {
+    commits = history()
+    pages = List.filled_by(commits[size_from].pages.size, number => {
+      copy (commits[pages_from[number]].pages.get(number) else commits[size_from].pages[number])
+    })
+
+    write_file("s/pages", pages.join([]))
+    is_whole = commits.any(commit => commit.pages == pages)
+    expect run_command("s check").exit_code == if is_whole { 0 } else { 3 }
+    exported = run_command("s export")
+    expect commits.any(commit => exported == CommandResult { stdout: commit.rows })
+      or (not is_whole and exported.exit_code == 3 and exported.stdout == "")
   })
 }
 

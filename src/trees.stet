@@ -69,7 +69,7 @@ pub fn Trees.commit(take self) {
 
 // The size of the file, and of its free pages.
 pub fn Trees.file_usage(self) -> (Int, Int) {
-  (@chains.page_count() * page_size, @chains.free_pages().size * page_size)
+  (@chains.file_size(), @chains.free_pages().size * page_size)
 }
 
 fn bad_node(page: Size) -> Damaged { Damaged { problem: "the node at page {page} is malformed" } }
