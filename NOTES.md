@@ -7,6 +7,8 @@
   cheapest of those is weighed against the hidden copy. The row being edited is never the one.
 - **Which bytes does a remedy take?** Those that the report calls stored: the anchor's text and its
   dependents' differences. Keys, indexes and spare room in pages don't count. A tie promotes.
+- **Must a promotion re-encode every other row as a difference?** Not one that would then take over
+  half its size. That row is stored whole, and counts at its full size against the promotion.
 
 ## Rules that must always hold
 1. Every row reads back exactly as I stored it.
@@ -22,7 +24,8 @@
 - A key is UTF-8 text that isn't empty, has no control characters, and doesn't start with a
   byte-order mark. Keys are compared and listed by their bytes.
 - A row is stored as a difference only if that takes at most half its size. Otherwise it's stored
-  whole, and can be an anchor. The search goes by samples, so it can miss the best anchor.
+  whole, and can be an anchor. The search goes by samples, so it can miss the best anchor. A larger
+  difference that an older build's promotion left is still read, and isn't damage.
 - A row that's stored whole stays whole until it's edited, even if a similar row comes later.
 - An anchor's dependents are reviewed after about half as many changes as there are of them, and
   sooner if the changes are large. Rows that have drifted together get their new anchor then, and

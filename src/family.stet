@@ -16,14 +16,33 @@ const max_founders = 8
 // About what a new anchor's record and its listings under its samples take, beyond its text.
 const anchor_overhead = 200
 
+// The bytes that a family takes. The claims use these two, which can't overflow.
+spec fn size_of(family: Family) -> Int {
+  family.anchor.text.size + family.dependents.sum(dependent => dependent.delta.size)
+}
+
+spec fn size_of_all(families: [Family]) -> Int { families.sum(family => size_of(family)) }
+
 pub fn Family.stored_size(self) -> Int {
+  claim result == size_of(self)
+
   @anchor.text.size + @dependents.sum(dependent => dependent.delta.size)
+}
+
+fn stored_size_of(families: [Family]) -> Int {
+  claim result == size_of_all(families)
+
+  families.sum(family => family.stored_size())
 }
 
 // One of the family's rows has this key, and reads as this text.
 spec fn has_row(family: Family, key: Key, text: [u8]) -> Bool {
   (family.anchor.owner == key and family.anchor.text == text)
     or has_dependent(family.anchor.text, family.dependents, key, text)
+}
+
+spec fn any_has_row(families: [Family], key: Key, text: [u8]) -> Bool {
+  any family in families { has_row(family, key, text) }
 }
 
 spec fn has_dependent(anchor: [u8], dependents: [Dependent], key: Key, text: [u8]) -> Bool {
@@ -39,6 +58,14 @@ spec fn is_sound(family: Family) -> Bool {
   }
 }
 
+// No difference takes more than half the size of its row.
+spec fn is_lean(family: Family) -> Bool {
+  every dependent in family.dependents {
+    delta.spelled(family.anchor.text, dependent.delta) is some(row)
+      and 2 * dependent.delta.size <= row.size
+  }
+}
+
 pub fn rebuild(anchor: Anchor, changes: [u8]) -> List<u8> {
   claim fails == (delta.spelled(anchor.text, changes) is none)
   claim if succeeds { delta.spelled(anchor.text, changes) == result }
@@ -47,33 +74,51 @@ pub fn rebuild(anchor: Anchor, changes: [u8]) -> List<u8> {
     else fail Damaged { problem: "a difference doesn't fit its anchor" }
 }
 
-// Returns the same dependents' rows, with the one at `heir` as the anchor of the rest.
-fn Family.promoted(self, heir: Size) -> Family {
+// Returns the same dependents' rows, with the one at `heir` as the anchor of the rest. Its family
+// comes first. A row whose difference would be over half its size is a family of its own.
+fn Family.promoted(self, heir: Size) -> List<Family> {
   require heir < @dependents.size
   claim if is_sound(self) { succeeds }
-  claim if succeeds { result.anchor.owner == @dependents[heir].key }
+  claim if succeeds {
+    result.size > 0 and result[0].anchor.owner == @dependents[heir].key
+  }
+
+  claim if succeeds {
+    every family in result { is_lean(family) }
+  }
+
   claim if succeeds {
     every key: Key, text: List<u8> {
-      has_row(result, key, text) == has_dependent(@anchor.text, @dependents, key, text)
+      any_has_row(result, key, text) == has_dependent(@anchor.text, @dependents, key, text)
     }
   }
 
   text = rebuild(@anchor, @dependents[heir].delta)
   encoder = Encoder(text)
-  var dependents = List<Dependent>()
+  var dependents = List<Dependent>(), loners = List<Family>()
   for at, dependent in @dependents {
     invariant every key: Key, row: List<u8> {
       has_dependent(@anchor.text, @dependents[..at], key, row)
         == (has_dependent(text, dependents, key, row)
+          or any_has_row(loners, key, row)
           or (heir < at and key == @dependents[heir].key and row == text))
     }
 
     if at == heir { continue }
-    changes = encoder.encode(rebuild(@anchor, dependent.delta))
-    dependents.push(Dependent { key: dependent.key, delta: changes })
+    own_text = rebuild(@anchor, dependent.delta)
+    changes = encoder.encode(own_text)
+    if 2 * changes.size <= own_text.size {
+      dependents.push(Dependent { key: dependent.key, delta: changes })
+    } else {
+      loners.push(Family {
+        anchor: Anchor { text: own_text, owner: dependent.key },
+        dependents: [],
+      })
+    }
   }
 
-  Family { anchor: Anchor { text, owner: @dependents[heir].key }, dependents }
+  loners.insert(0, Family { anchor: Anchor { text, owner: @dependents[heir].key }, dependents })
+  loners
 }
 
 // Returns the dependents that are tried for promotion. If there are too many, they're the one
@@ -101,60 +146,69 @@ pub data Weighing { hidden_size: Int, promoted_size: Int, heir: Key }
 
 pub fn Weighing.promotes(self) -> Bool { @promoted_size <= @hidden_size }
 
-// Returns the family as it should be stored, given that its anchor has lost its row, and why.
+// Returns the rows as they should be stored, given that their anchor has lost its row, and why.
 // The row that's being `edited` isn't promoted, so there has to be another dependent.
-pub fn Family.remedied(self, edited: Key?) -> (Family, Weighing) {
+pub fn Family.remedied(self, edited: Key?) -> (List<Family>, Weighing) {
   require @anchor.owner is none, @dependents.any(dependent => dependent.key != edited)
   claim if is_sound(self) { succeeds }
 
   // No row is lost, added or changed.
   claim if succeeds {
-    every key: Key, text: List<u8> { has_row(result.0, key, text) == has_row(self, key, text) }
+    every key: Key, text: List<u8> { any_has_row(result.0, key, text) == has_row(self, key, text) }
   }
 
   // The weighing says truly what was chosen, and that's the smaller.
   claim if succeeds {
-    result.1.hidden_size == @stored_size()
-      and result.0.stored_size() == min(result.1.hidden_size, result.1.promoted_size)
+    result.1.hidden_size == size_of(self)
+      and size_of_all(result.0) == min(result.1.hidden_size, result.1.promoted_size)
       and if result.1.promotes() {
-        result.0.anchor.owner == result.1.heir and result.1.heir != edited
+        result.0.size > 0 and result.0[0].anchor.owner == result.1.heir and result.1.heir != edited
       } else {
-        result.0 == self
+        result.0 == [self]
       }
+  }
+
+  // A promotion leaves no difference that's over half the size of its row.
+  claim if succeeds and result.1.promotes() {
+    every family in result.0 { is_lean(family) }
   }
 
   // In a family of up to 32, no other row's promotion would take fewer bytes.
   claim if succeeds and @dependents.size <= 32 {
     every at, dependent in @dependents {
-      dependent.key == edited or result.0.stored_size() <= @promoted(at).stored_size()
+      dependent.key == edited or size_of_all(result.0) <= size_of_all(@promoted(at))
     }
   }
 
-  var best: Family? = none
+  var best: List<Family>? = none
   heirs = @heirs(edited)
   for tried, heir in heirs {
     invariant if best is some(so_far) {
-      so_far.anchor.owner != edited
-        and (every at in heirs[..tried] { so_far.stored_size() <= @promoted(at).stored_size() })
+      so_far.size > 0
+        and so_far[0].anchor.owner != edited
+        and (every family in so_far { is_lean(family) })
+        and (every at in heirs[..tried] { size_of_all(so_far) <= size_of_all(@promoted(at)) })
         and every key: Key, text: List<u8> {
-          has_row(so_far, key, text) == has_row(self, key, text)
+          any_has_row(so_far, key, text) == has_row(self, key, text)
         }
     } else {
       tried == 0
     }
 
     promoted = @promoted(heir)
-    if best is not some(so_far) or promoted.stored_size() < so_far.stored_size() { best = promoted }
+    if best is not some(so_far) or stored_size_of(promoted) < stored_size_of(so_far) {
+      best = promoted
+    }
   }
 
   cheapest = best else panic("there's a dependent to try")
   weighing = Weighing {
     hidden_size: @stored_size(),
-    promoted_size: cheapest.stored_size(),
-    heir: cheapest.anchor.owner else panic("a promoted anchor belongs to its heir"),
+    promoted_size: stored_size_of(cheapest),
+    heir: cheapest[0].anchor.owner else panic("a promoted anchor belongs to its heir"),
   }
 
-  (if weighing.promotes() { cheapest } else { self }, weighing)
+  (if weighing.promotes() { cheapest } else { [self] }, weighing)
 }
 
 // Returns what would be left of the family if the dependent at `founder` became an anchor, and
@@ -163,6 +217,7 @@ fn Family.split(self, founder: Size) -> (Family, Family) {
   require founder < @dependents.size
   claim if is_sound(self) { succeeds and is_sound(result.0) }
   claim if succeeds { result.0.anchor == @anchor }
+  claim if succeeds and is_lean(self) { is_lean(result.0) and is_lean(result.1) }
   claim if succeeds {
     every key: Key, text: List<u8> {
       has_row(self, key, text) == (has_row(result.0, key, text) or has_row(result.1, key, text))
@@ -216,17 +271,22 @@ pub fn Family.regroup(edit self) -> List<Family> {
   claim if succeeds {
     every name: Key, text: List<u8> {
       has_row(old self, name, text)
-        == (has_row(self, name, text) or any group in result { has_row(group, name, text) })
+        == (has_row(self, name, text) or any_has_row(result, name, text))
     }
   }
 
-  claim if succeeds {
-    @stored_size() + result.sum(group => group.stored_size()) <= (old self).stored_size()
+  claim if succeeds { size_of(self) + size_of_all(result) <= size_of(old self) }
+
+  claim if succeeds and is_lean(old self) {
+    every group in result { is_lean(group) }
   }
 
   var founded = List<Family>()
   for key in @founders() {
     invariant if is_sound(old self) { is_sound(self) }
+    invariant if is_lean(old self) {
+      is_lean(self) and every group in founded { is_lean(group) }
+    }
 
     founder = @dependents.find_where(dependent => dependent.key == key) else continue
     (rest, group) = @split(founder)

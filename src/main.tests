@@ -99,9 +99,10 @@ test "the remedy is reported, with what each would take" with scenarios {
   with_store(() => {
     import_hub()
 
-    // Hidden, it's 300 bytes and deltas of 4, 4 and 7. Promoted, it's 200, and 106 and 103.
+    // Hidden, it's 300 bytes and deltas of 4, 4 and 7. Promoted, the deltas would be 106 and
+    // 103, which are over half of 200, so all three rows would be whole.
     expect output_of("remove hub")
-      == "kept a hidden copy: 315 bytes, against 409 by promoting spoke0\n"
+      == "kept a hidden copy: 315 bytes, against 600 by promoting spoke0\n"
     _ = output_of("put a", catalog.prose(7, 100))
     _ = output_of("put b", catalog.prose(7, 100))
     expect output_of("put a other") == "promoted b: 100 bytes, against 103 with a hidden copy\n"

@@ -82,7 +82,7 @@ fn settle(edit records: Records, left: Left?, edited: Key) -> Outcome {
 fn remedy(edit records: Records, id: AnchorId, hidden: Family, edited: Key?) -> Weighing {
   (kept, weighing) = hidden.remedied(edited)
   if weighing.promotes() {
-    move_rows(edit records, kept)
+    for group in kept { move_rows(edit records, group) }
     _ = records.remove_anchor_if_unused(id)
   }
 

@@ -102,6 +102,24 @@ test "a hidden copy goes once it no longer pays" {
   expect anchor_of(edit records, "2").owner == "2"
 }
 
+test "a row that has little in common with the heir is stored whole after a promotion" {
+  var records = new_store()
+  put_text(
+    edit records,
+    "hub",
+    catalog.prose(1, 100) + catalog.prose(2, 100) + catalog.prose(3, 30),
+  )
+  put_text(edit records, "left", catalog.prose(1, 100))
+  put_text(edit records, "right", catalog.prose(2, 100))
+  expect anchor_of(edit records, "left").owner == "hub"
+  expect anchor_of(edit records, "right").owner == "hub"
+
+  expect remove(edit records, "hub")?.weighing
+    == Weighing { hidden_size: 236, promoted_size: 200, heir: "left" }
+  for key in ["left", "right"] { expect records.row(key) is some(:whole(_)) }
+  expect check(edit records) succeeds
+}
+
 test "the check reads every difference" {
   var records = store_with_hub()
   records.replace_row("left", :difference(1, [0, 0]))
