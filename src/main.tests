@@ -145,6 +145,53 @@ test "the listing and the report, worked by hand" with scenarios {
   })
 }
 
+// The numbers in some output, in order, without their commas.
+fn numbers_in(output: Str) -> List<Int> {
+  output.replace(",", "").words().filter_map(word => word.to_int())
+}
+
+type Part = Int where 0 <= it < 4
+type Parts = List<Part> where 1 <= it.size <= 4
+type Rows = List<Parts> where it.size <= 5
+
+test "what a removal prints, the listing and the report all agree" (rows: Rows) with scenarios {
+  with_store(() => {
+    parts = List.filled_by(4, part => catalog.prose(part, 600))
+    _ = output_of("put hub", parts.join(""))
+    _ = output_of("put spoke", parts[0] + parts[1] + parts[2])
+    var row_total = 1800
+    for at, row in rows {
+      _ = output_of("put row{at}", row.map(part => copy parts[part]).join(""))
+      row_total += 600 * row.size
+    }
+
+    listed = output_of("list").lines().map(line => line.split('\t').map(field => copy field))
+    family = listed.filter(fields => fields[0] == "hub" or fields[3] == "differs from row hub")
+    family_bytes = family.sum(fields => numbers_in(fields[2])[0])
+    other_bytes = listed.sum(fields => numbers_in(fields[2])[0]) - family_bytes
+
+    printed = output_of("remove hub")
+    [chosen, rejected] = numbers_in(printed) else panic("two sizes are printed")
+    is_hidden = printed.starts_with("kept a hidden copy")
+    expect if is_hidden { chosen < rejected } else { chosen <= rejected }
+    expect family_bytes == if is_hidden { chosen } else { rejected }
+
+    whole = output_of("list").count("\twhole\n")
+    stored = other_bytes + chosen
+    file = read_file_bytes("s/pages") else panic("init makes it")
+    expect numbers_in(output_of("report"))[..8] == [
+      rows.size + 1,
+      whole,
+      rows.size + 1 - whole,
+      Int(is_hidden),
+      row_total,
+      stored,
+      row_total - stored,
+      file.size,
+    ]
+  })
+}
+
 test "whatever fails as an anchor is hidden, no dependent is stranded" with scenarios {
   with_store(() => {
     import_hub()

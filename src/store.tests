@@ -1,7 +1,9 @@
 import random
 import system { FakeDisk }
 import ./catalog
+import ./delta { Encoder }
 import ./records as records_file
+import ./report
 
 with Fs, Disk, FileInfo, FileControl = FakeDisk.new()
 
@@ -127,41 +129,130 @@ test "the check reads every difference" {
 }
 
 type Few = Int where 0 <= it < 3
-const slot_count = 16
+const slot_count = 48
 type Slot = Int where 0 <= it < slot_count
 
 type Step =
   | put_record(Slot, product: Few, language: Few, variant: Few)
   | put_blend(Slot, first: Few, second: Few)
   | put_bytes(Slot, List<u8>)
+  | put_part(Slot, start: u8)
   | remove(Slot)
+  | edit_anchor_of(Slot, variant: Few)
+  | remove_anchor_of(Slot)
   | reopen
 
-fn slot_key(slot: Slot) -> Key { "row {slot}" }
+// With fewer keys than slots, steps meet more often.
+fn slot_key(slot: Slot, key_count: Size) -> Key { "row {slot % key_count}" }
+
+// The row that this one differs from, or else this one.
+fn Census.anchor_key(self, key: Key) -> Key {
+  row = @rows.get(key) else return key
+  @anchors[row.anchor_id()].owner else key
+}
 
 // The row that a step changes, and its new text.
-fn Step.edit_made(self) -> (Key, List<u8>?)? {
+fn Step.edit_made(self, held: Census, key_count: Size) -> (Key, List<u8>?)? {
   match self {
     :put_record(slot, product, language, variant) =>
-      (slot_key(slot), catalog.record(product, language, variant).into_bytes())
+      (slot_key(slot, key_count), catalog.record(product, language, variant).into_bytes())
     :put_blend(slot, first, second) =>
-      (slot_key(slot), concat([catalog.prose(first, 100), catalog.prose(second, 100)]))
-    :put_bytes(slot, text) => (slot_key(slot), text)
-    :remove(slot) => (slot_key(slot), none)
+      (slot_key(slot, key_count), concat([catalog.prose(first, 100), catalog.prose(second, 100)]))
+    :put_bytes(slot, text) => (slot_key(slot, key_count), text)
+    :put_part(slot, start) =>
+      (slot_key(slot, key_count), copy catalog.record(0, 0, 0).bytes[Int(start)..].first_items(120))
+    :remove(slot) => (slot_key(slot, key_count), none)
+    :edit_anchor_of(slot, variant) =>
+      (held.anchor_key(slot_key(slot, key_count)), catalog.record(0, 0, 3 + variant).into_bytes())
+    :remove_anchor_of(slot) => (held.anchor_key(slot_key(slot, key_count)), none)
     :reopen => none
   }
 }
 
-fn expect_to_agree_with_map(steps: [Step]) {
-  var records = new_store(), model = Map<Key, List<u8>>()
+// The records as they stand, read without the help of the store or the report.
+data Census { rows: Map<Key, Row>, anchors: Map<AnchorId, Anchor> }
+
+fn census(edit records: Records) -> Census {
+  Census { rows: Map.of_pairs(records.all_rows()), anchors: Map.of_pairs(records.all_anchors()) }
+}
+
+fn Census.deltas_from(self, id: AnchorId) -> List<Size> {
+  @rows.filter_map((_, row) => {
+    if row is :difference(anchor_id, changes) and anchor_id == id { changes.size } else { none }
+  })
+}
+
+fn Census.family_bytes(self, id: AnchorId) -> Int {
+  @anchors[id].text.size + @deltas_from(id).sum()
+}
+
+fn Census.stored_bytes(self) -> Int { @anchors.keys().sum(id => @family_bytes(id)) }
+
+fn Census.own_bytes(self, key: Key) -> Int {
+  match @rows[key] {
+    :whole(id) => @anchors[id].text.size
+    :difference(_, changes) => changes.size
+  }
+}
+
+// The row `key` now has this text, or is gone. There's a weighing if it had dependents, and the
+// store has to hold the smaller remedy, in just the bytes that were weighed.
+fn expect_true_outcome(outcome: Outcome, before: Census, after: Census, key: Key, text: List<u8>?) {
+  if before.rows.get(key) is not some(:whole(id))
+      or before.deltas_from(id).is_empty()
+      or text == before.anchors[id].text {
+    expect outcome.weighing is none
+    return
+  }
+
+  weighing = outcome.weighing else panic("{key} had dependents")
+  var elsewhere = before.stored_bytes() - before.family_bytes(id)
+  if weighing.hidden_size != before.family_bytes(id) {
+    // The new text joined the family.
+    joined = Encoder(before.anchors[id].text).encode(text else panic("nothing was added"))
+    expect weighing.hidden_size == before.family_bytes(id) + joined.size
+  } else if text is not none {
+    elsewhere += after.own_bytes(key)
+  }
+
+  expect after.stored_bytes() == elsewhere + min(weighing.hidden_size, weighing.promoted_size)
+  if weighing.promoted_size <= weighing.hidden_size {
+    expect not after.anchors.has(id) and after.rows[weighing.heir] is :whole(_)
+  } else {
+    expect after.anchors[id] == Anchor { text: before.anchors[id].text, owner: none }
+  }
+}
+
+fn expect_true_report(edit records: Records, held: Census, model: Map<Key, List<u8>>) {
+  measured = report.measure(edit records)
+  whole_rows = held.anchors.count((_, anchor) => anchor.owner is not none)
+  expect measured == report.Report {
+    ..measured,
+    whole_rows,
+    differences: model.size - whole_rows,
+    hidden_copies: held.anchors.size - whole_rows,
+    row_bytes: model.values().sum(text => text.size),
+    stored_bytes: held.stored_bytes(),
+  }
+}
+
+// Returns the most dependents that an anchor had as it went away.
+fn expect_to_agree_with_map(steps: [Step], key_count: Size) -> Size {
+  var records = new_store(), model = Map<Key, List<u8>>(), most_dependents: Size = 0
+  var before = census(edit records)
   for step in steps {
-    match step.edit_made() {
+    made = step.edit_made(before, key_count)
+    var outcome = Outcome {}
+    match made {
       some((key, some(text))) => {
-        put_text(edit records, key, text)
+        outcome = put(edit records, key, text)
         model[key] = text
       }
-      some((key, none)) =>
-        expect (remove(edit records, key) is none) == (model.swap_remove(key) is none)
+      some((key, none)) => {
+        removed = remove(edit records, key)
+        expect (removed is none) == (model.swap_remove(key) is none)
+        outcome = removed else Outcome {}
+      }
       none => {
         records.commit()
         records = records_file.open("store", :writable)
@@ -169,20 +260,39 @@ fn expect_to_agree_with_map(steps: [Step]) {
       }
     }
 
-    for slot in 0..slot_count {
-      expect get(edit records, slot_key(slot)) == model.get(slot_key(slot))
+    for slot in 0..key_count {
+      key = slot_key(slot, key_count)
+      expect get(edit records, key) == model.get(key)
     }
+
+    after = census(edit records)
+    for key, row in after.rows {
+      if row is :difference(_, changes) { expect 2 * changes.size <= model[key].size }
+    }
+
+    expect_true_report(edit records, after, model)
+    if made is some((key, text)) {
+      expect_true_outcome(outcome, before, after, key, text)
+      if outcome.weighing is not none {
+        most_dependents =
+          max(most_dependents, before.deltas_from(before.rows[key].anchor_id()).size)
+      }
+    }
+
+    before = after
   }
+
+  most_dependents
 }
 
 test "after every step, every row is what was last put there" (steps: List<Step>) {
-  expect_to_agree_with_map(steps)
+  _ = expect_to_agree_with_map(steps, 16)
 }
 
 // Generated lists are mostly too short for a family to be regrouped.
 test "the same holds over a long run" (seed: u8) {
   var rng = random.new(u64(seed))
-  expect_to_agree_with_map(List<Step>.filled_by(120, _ => {
+  steps = List<Step>.filled_by(120, _ => {
     slot = rng.below(slot_count)
     match rng.below(20) {
       0 => :reopen
@@ -190,5 +300,34 @@ test "the same holds over a long run" (seed: u8) {
       4..=5 => :put_blend(slot, rng.below(3), rng.below(3))
       else => :put_record(slot, rng.below(8) / 7, rng.below(3), rng.below(3))
     }
+  })
+
+  _ = expect_to_agree_with_map(steps, 16)
+}
+
+// Only some of such a family's rows are tried for promotion.
+test "the same holds of a family of over 32" (seed: u8) {
+  var rng = random.new(u64(seed))
+  var steps = List<Step>.filled_by(slot_count, slot => {
+    if slot % 8 == 7 {
+      :put_part(slot, u8(rng.below(256)))
+    } else {
+      :put_record(slot, 0, 0, rng.below(3))
+    }
+  })
+
+  steps.push(:remove_anchor_of(1))
+  steps.append(List<Step>.filled_by(24, _ => {
+    slot = rng.below(slot_count)
+    match rng.below(10) {
+      0 => :reopen
+      1 => :remove(slot)
+      2 => :put_part(slot, u8(rng.below(256)))
+      3..=4 => :edit_anchor_of(slot, rng.below(3))
+      5..=6 => :remove_anchor_of(slot)
+      else => :put_record(slot, 0, rng.below(3), rng.below(3))
+    }
   }))
+
+  expect expect_to_agree_with_map(steps, slot_count) > 32
 }
