@@ -46,13 +46,39 @@ fn sealed(number: Size, body: [u8]) -> List<u8> {
   page
 }
 
+fn journal_path(folder: Path) -> Path { "{folder}/journal" }
+
+// The next command accepts these bytes, and reads them as this journal.
+spec fn spells_journal(saved: [u8], journal: Journal) -> Bool {
+  end = saved.size - checksum_size
+  end >= 0
+    and bytes.spells(saved[..end], journal)
+    and saved[end..] == crc.crc32c(0, saved[..end]).le_bytes()
+    and is_well_formed(journal)
+}
+
+spec fn is_well_formed(journal: Journal) -> Bool {
+  every number, page in journal.originals { number < journal.page_count and page.size == page_size }
+}
+
+// A file with these contents has this page at this number.
+spec fn has_page(contents: [u8], number: Int, page: [u8]) -> Bool {
+  page.size == page_size and appears_at(contents, page, number * page_size)
+}
+
 fn encode_journal(journal: Journal) -> List<u8> {
+  claim if is_well_formed(journal) { spells_journal(result, journal) }
+
   var saved = bytes.encode(journal)
   saved.put_le32(crc.crc32c(0, saved))
   saved
 }
 
 fn decode_journal(saved: [u8]) -> Journal? {
+  claim every written: Journal {
+    if spells_journal(saved, written) { result == written }
+  }
+
   end = saved.size - checksum_size
   if end < 0 or saved.load_le32(end) != crc.crc32c(0, saved[..end]) { return none }
   journal = try bytes.try_decode<Journal>(saved[..end])
@@ -66,7 +92,18 @@ fn decode_journal(saved: [u8]) -> Journal? {
 }
 
 fn read_journal(folder: Path) -> Journal? {
-  saved = io.read("{folder}/journal") catch io.Error { reason: :missing, .. } { return none }
+  // It's the journal that a commit saved, and is none only if there's no such file.
+  claim before io.read(path, _) { path == journal_path(folder) }
+  claim if succeeds and result is none { io.read failed io.Error { reason: :missing, .. } }
+  claim if succeeds and result is some(journal) {
+    any io.read(_, _) returned saved {
+      every written: Journal {
+        if spells_journal(saved, written) { journal == written }
+      }
+    }
+  }
+
+  saved = io.read(journal_path(folder)) catch io.Error { reason: :missing, .. } { return none }
   decode_journal(saved) else fail Damaged { problem: "the journal can't be read" }
 }
 
@@ -76,7 +113,7 @@ pub fn create(folder: Path, bodies: [List<u8>]) {
   _lock = io.lock("{folder}/")
 
   // A journal that has lost its file would be rolled back into the new one.
-  if io.exists("{folder}/pages") or io.exists("{folder}/journal") {
+  if io.exists("{folder}/pages") or io.exists(journal_path(folder)) {
     fail FolderProblem.already_a_store
   }
 
@@ -87,6 +124,23 @@ pub fn create(folder: Path, bodies: [List<u8>]) {
 
 // Waits for its turn. Readers share the store, and a writer has it alone.
 pub fn open(folder: Path, access: Access) -> PageFile {
+  // A journal that's there is never ignored: a reader uses its pages, and a writer puts them back.
+  claim if succeeds {
+    result.folder == folder and any read_journal(from) returned found {
+      from == folder
+        and if found is some(journal) {
+          result.page_count == journal.page_count
+            and if access is :read_only {
+              result.committed.originals == journal.originals
+            } else {
+              any roll_back(_, _, undone) returned _ { undone == journal }
+            }
+        }
+    }
+  }
+
+  claim if succeeds and access is :writable { result.committed.originals.is_empty() }
+
   if not io.exists("{folder}/pages") { fail FolderProblem.no_store }
   lock = io.lock("{folder}/", shared: access is :read_only)
   file = if access is :read_only { io.open("{folder}/pages") } else { open_to_write(folder) }
@@ -111,22 +165,53 @@ fn open_to_write(folder: Path) -> io.File {
 }
 
 fn roll_back(folder: Path, file: io.File, journal: Journal) {
-  claim before io.remove(_, _) { write_pages returned _ }
+  claim before write_pages(_, pages) { pages == journal.originals }
+  claim before io.remove(_, _) {
+    write_pages returned _
+      and any io.File.resize(_, size) returned _ { size == journal.page_count * page_size }
+  }
+
+  claim if succeeds {
+    any io.remove(path, _) returned _ { path == journal_path(folder) }
+  }
 
   file.resize(journal.page_count * page_size)
   write_pages(file, journal.originals)
-  io.remove("{folder}/journal")
+  io.remove(journal_path(folder))
 }
 
 fn write_pages(file: io.File, pages: Map<Size, List<u8>>) {
   claim if succeeds { io.File.sync returned _ }
   claim before io.File.write_at(_, _, _) { io.File.sync never called }
 
-  for number in pages.keys().sorted() { file.write_at(number * page_size, pages[number]) }
+  // Each of these pages is written in its place, and nothing else is.
+  claim before io.File.write_at(_, at, page) {
+    at % page_size == 0 and pages.get(at / page_size) == page
+  }
+
+  claim if succeeds {
+    every number, _ in pages {
+      any io.File.write_at(_, at, _) returned _ { at == number * page_size }
+    }
+  }
+
+  numbers = pages.keys().sorted()
+  for done, number in numbers {
+    invariant every earlier in numbers[..done] {
+      any io.File.write_at(_, at, _) returned _ { at == earlier * page_size }
+    }
+
+    file.write_at(number * page_size, pages[number])
+  }
+
+  prove every number, _ in pages { numbers.has(number) }
   file.sync()
 }
 
 fn PageFile.committed_page(self, number: Size) -> List<u8> {
+  claim if succeeds and @committed.originals.is_empty() { result.size == page_size }
+  claim if @committed.originals.get(number) is some(page) { succeeds and result == page }
+
   if @committed.originals.get(number) is some(page) { return page }
   @file.read_exact(number * page_size, page_size)
     else fail Damaged { problem: "the file is cut short" }
@@ -156,19 +241,64 @@ pub fn PageFile.write(edit self, number: Size, body: [u8]) {
 
 // Makes the changes durable, and lets the next command have its turn.
 pub fn PageFile.commit(take self) {
-  // Nothing is written in place until a journal is saved that has every page it overwrites.
+  // Nothing is written in place until a journal is saved that has every page it overwrites. It's
+  // saved durably, where the next command looks for it, and in a form that the next command reads.
   claim before write_pages(_, pages) {
     last encode_journal(undo) returned saved
-      and (any io.save(_, contents, _) returned _ { contents == saved })
-      and every number, _ in pages { number >= undo.page_count or undo.originals.has(number) }
+      and (any io.save(path, contents, durable) returned _ {
+        path == journal_path(@folder) and contents == saved and durable
+      })
+      and undo.page_count == @committed.page_count
+      and (every number, _ in pages { number >= undo.page_count or undo.originals.has(number) })
+      and if @committed.originals.is_empty() { spells_journal(saved, undo) }
+  }
+
+  // A writer's journal has the pages as the file has them, before any is overwritten.
+  claim before encode_journal(undo) {
+    write_pages never called and every contents: List<u8> {
+      if @committed.originals.is_empty() and io.holds(@file.name, contents) {
+        every number, page in undo.originals { has_page(contents, number, page) }
+      }
+    }
+  }
+
+  // Every changed page is written, unless the file has it already.
+  claim if succeeds and @committed.originals.is_empty() {
+    every contents: List<u8> {
+      if io.holds(@file.name, contents) {
+        every number, page in @changed {
+          has_page(contents, number, page)
+            or any write_pages(_, pages) returned _ { pages.get(number) == page }
+        }
+      }
+    }
   }
 
   // The journal stays until the pages are on the disk.
   claim before io.remove(_, _) { write_pages returned _ }
+  claim if succeeds {
+    after io.save(_, _, _) returned _ {
+      any io.remove(path, durable) returned _ { path == journal_path(@folder) and durable }
+    }
+  }
+
+  claim io.save.calls.size <= 1
   claim never uses files except [files.read, io.save, write_pages, io.remove]
 
   var journal = Journal { page_count: @committed.page_count }
   for number, page in @changed {
+    invariant if @committed.originals.is_empty() { is_well_formed(journal) }
+    invariant every contents: List<u8> {
+      if @committed.originals.is_empty() and io.holds(@file.name, contents) {
+        every seen, new_page in @changed {
+          _rest.has(seen)
+            or seen >= journal.page_count
+            or journal.originals.has(seen)
+            or has_page(contents, seen, new_page)
+        }
+      }
+    }
+
     if number >= journal.page_count { continue }
     original = @committed_page(number)
     if original != page { journal.originals[number] = original }
@@ -177,7 +307,7 @@ pub fn PageFile.commit(take self) {
   @changed.retain((number, _) => number >= journal.page_count or journal.originals.has(number))
   if @changed.is_empty() { return }
 
-  io.save("{@folder}/journal", encode_journal(journal))
+  io.save(journal_path(@folder), encode_journal(journal))
   write_pages(@file, @changed)
-  io.remove("{@folder}/journal")
+  io.remove(journal_path(@folder))
 }
