@@ -3,7 +3,7 @@ import bytes { Bytes }
 import ./damage { Damaged }
 import ./page_file { Access }
 import ./samples { Sample }
-import ./trees { Trees }
+import ./tables { Tables, Tree }
 
 pub type Key = Text where is_key(it)
 
@@ -40,32 +40,20 @@ pub fn Row.anchor_id(self) -> AnchorId {
   }
 }
 
-// A tree's position here is part of the file's format.
-table Tree {
-  rows        // a key, and its Row
-  anchors     // an id, and its Anchor
-  dependents  // an id followed by the key of one of its dependents
-  samples     // a sample followed by the id of an anchor that has it
-  countdowns  // an id, and how many more changes its family can have before it's reviewed
-  counters    // the next id
-}
-
-fn Tree.root(self) -> Size { Int(self) + 1 }
-
 const next_id_key = "next anchor"
 
-pub type Records { trees: Trees }
+pub type Records { tables: Tables }
 
-pub fn create(folder: Path) { trees.create(folder, Tree.all.size) }
+pub fn create(folder: Path) { tables.create(folder) }
 
 pub fn open(folder: Path, access: Access) -> Records {
-  Records { trees: trees.open(folder, access) }
+  Records { tables: tables.open(folder, access) }
 }
 
-pub fn Records.commit(take self) { (take @trees).commit() }
+pub fn Records.commit(take self) { (take @tables).commit() }
 
 // The size of the file, and of its free pages.
-pub fn Records.file_usage(self) -> (Int, Int) { @trees.file_usage() }
+pub fn Records.file_usage(self) -> (Int, Int) { @tables.file_usage() }
 
 // The number of bytes, and then the bytes. Such keys sort as their ids do, and none starts another.
 fn id_key(id: AnchorId) -> List<u8> {
@@ -93,11 +81,11 @@ fn decode<T: Bytes<bytes.Anywhere>>(tree: Tree, saved: [u8]) -> T {
 }
 
 fn Records.get<T: Bytes<bytes.Anywhere> + Owned>(edit self, tree: Tree, key: [u8]) -> T? {
-  decode<T>(tree, try @trees.get(tree.root(), key))
+  decode<T>(tree, try @tables.get(tree, key))
 }
 
 fn Records.put<T: Bytes<bytes.Anywhere>>(edit self, tree: Tree, key: [u8], record: T) {
-  @trees.put(tree.root(), key, bytes.encode(record))
+  @tables.put(tree, key, bytes.encode(record))
 }
 
 pub fn Records.row(edit self, key: Key) -> Row? { @get<Row>(:rows, key) }
@@ -105,18 +93,14 @@ pub fn Records.row(edit self, key: Key) -> Row? { @get<Row>(:rows, key) }
 // Adds a row that isn't there, and lists it if it's a dependent.
 pub fn Records.add_row(edit self, key: Key, row: Row) {
   @put(:rows, key, row)
-  if row is :difference(id, _) {
-    @trees.put(Tree.dependents.root(), dependent_key(id, key), [])
-  }
+  if row is :difference(id, _) { @tables.put(:dependents, dependent_key(id, key), []) }
 }
 
 // Returns the row that was there.
 pub fn Records.remove_row(edit self, key: Key) -> Row? {
   row = try @row(key)
-  @trees.remove(Tree.rows.root(), key)
-  if row is :difference(id, _) {
-    @trees.remove(Tree.dependents.root(), dependent_key(id, key))
-  }
+  @tables.remove(:rows, key)
+  if row is :difference(id, _) { @tables.remove(:dependents, dependent_key(id, key)) }
 
   row
 }
@@ -128,7 +112,7 @@ pub fn Records.replace_row(edit self, key: Key, row: Row) {
 
 // In the order of their keys.
 pub fn Records.all_rows(edit self) -> List<(Key, Row)> {
-  @trees.scan(Tree.rows.root(), "").map(entry => {
+  @tables.scan(:rows, "").map(entry => {
     key = parse_key(entry.key) else fail unreadable(:rows)
     (key, decode<Row>(:rows, entry.value))
   })
@@ -139,7 +123,7 @@ pub fn Records.anchor(edit self, id: AnchorId) -> Anchor {
 }
 
 pub fn Records.all_anchors(edit self) -> List<(AnchorId, Anchor)> {
-  @trees.scan(Tree.anchors.root(), "").map(entry => {
+  @tables.scan(:anchors, "").map(entry => {
     id = parse_id_key(entry.key) else fail unreadable(:anchors)
     (id, decode<Anchor>(:anchors, entry.value))
   })
@@ -152,9 +136,7 @@ pub fn Records.add_anchor(edit self, anchor: Anchor) -> AnchorId {
   id = @next_id()
   @put(:counters, next_id_key, id + 1)
   @put(:anchors, id_key(id), anchor)
-  for sample in samples.of_anchor(anchor.text) {
-    @trees.put(Tree.samples.root(), sample_key(sample, id), [])
-  }
+  for sample in samples.of_anchor(anchor.text) { @tables.put(:samples, sample_key(sample, id), []) }
 
   id
 }
@@ -166,13 +148,13 @@ pub fn Records.hide_anchor(edit self, id: AnchorId) {
 
 // Removes an anchor, unless that would strand a dependent. Returns true if it did.
 pub fn Records.remove_anchor_if_unused(edit self, id: AnchorId) -> Bool {
-  if not @trees.scan(Tree.dependents.root(), id_key(id), 1).is_empty() { return false }
+  if not @tables.scan(:dependents, id_key(id), 1).is_empty() { return false }
   for sample in samples.of_anchor(@anchor(id).text) {
-    @trees.remove(Tree.samples.root(), sample_key(sample, id))
+    @tables.remove(:samples, sample_key(sample, id))
   }
 
-  @trees.remove(Tree.countdowns.root(), id_key(id))
-  @trees.remove(Tree.anchors.root(), id_key(id))
+  @tables.remove(:countdowns, id_key(id))
+  @tables.remove(:anchors, id_key(id))
   true
 }
 
@@ -188,20 +170,20 @@ pub fn Records.set_countdown(edit self, id: AnchorId, changes: Size) {
 // In the order of their keys.
 pub fn Records.dependents_of(edit self, id: AnchorId) -> List<Key> {
   prefix = id_key(id)
-  @trees.scan(Tree.dependents.root(), prefix)
+  @tables.scan(:dependents, prefix)
     .map(entry => parse_key(entry.key[prefix.size..]) else fail unreadable(:dependents))
 }
 
 // The oldest first.
 pub fn Records.anchors_with(edit self, sample: Sample, limit: Size) -> List<AnchorId> {
   prefix = sample.be_bytes()
-  @trees.scan(Tree.samples.root(), prefix, limit)
+  @tables.scan(:samples, prefix, limit)
     .map(entry => parse_id_key(entry.key[prefix.size..]) else fail unreadable(:samples))
 }
 
 // Fails unless every page is sound, and the rows, the anchors and their listings all agree.
 pub fn Records.check(edit self) {
-  @trees.check(Tree.all.map(tree => tree.root()))
+  @tables.check()
   anchors = Map.of_pairs(@all_anchors())
   var used = Set<AnchorId>(), dependent_keys = List<List<u8>>()
   for (key, row) in @all_rows() {
@@ -230,7 +212,7 @@ pub fn Records.check(edit self) {
 }
 
 fn Records.keys_in(edit self, tree: Tree) -> List<List<u8>> {
-  @trees.scan(tree.root(), "").map(entry => copy entry.key)
+  @tables.scan(tree, "").map(entry => copy entry.key)
 }
 
 fn out_of_step(tree: Tree) -> Damaged {

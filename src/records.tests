@@ -45,12 +45,12 @@ test "the check finds records that disagree" {
   expect records.check() succeeds
   harm = each(Harm.all)
   match harm {
-    :lose_anchor => records.trees.remove(Tree.anchors.root(), id_key(1))
+    :lose_anchor => records.tables.remove(:anchors, id_key(1))
     :lose_owner => _ = records.remove_row("a")
     :hide_owned => records.hide_anchor(1)
-    :lose_counter => records.trees.remove(Tree.counters.root(), next_id_key)
-    :unlist_dependent => records.trees.remove(Tree.dependents.root(), dependent_key(1, "b"))
-    :add_sample => records.trees.put(Tree.samples.root(), sample_key(7, 1), [])
+    :lose_counter => records.tables.remove(:counters, next_id_key)
+    :unlist_dependent => records.tables.remove(:dependents, dependent_key(1, "b"))
+    :add_sample => records.tables.put(:samples, sample_key(7, 1), [])
     :add_countdown => records.set_countdown(2, 5)
   }
 
