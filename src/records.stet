@@ -1,4 +1,6 @@
 // The records that a store is made of, and the trees that hold them.
+part proofs/records
+
 import bytes { Bytes }
 import ./damage { Damaged }
 import ./page_file { Access }
@@ -17,7 +19,11 @@ fn is_key(text: Str) -> Bool {
 
 pub const key_rule = "a key is UTF-8 text that isn't empty, and has no control characters"
 
-pub fn parse_key(name: [u8]) -> Key? { Key.of(copy (try name.utf8())) }
+pub fn parse_key(name: [u8]) -> Key? {
+  claim if result is some(key) { key.bytes == name }
+
+  Key.of(copy (try name.utf8()))
+}
 
 // An id is never used twice.
 pub type AnchorId = Size
@@ -42,12 +48,56 @@ pub fn Row.anchor_id(self) -> AnchorId {
 
 const next_id_key = "next anchor"
 
-pub type Records { tables: Tables }
+// All the records, as a proof sees them.
+pub spec data Contents { rows: SpecMap<Key, Row>, anchors: SpecMap<AnchorId, Anchor> }
+
+pub spec fn Contents.depends(self, key: Key, id: AnchorId) -> Bool {
+  @rows.get(key) is some(:difference(anchor_id, _)) and anchor_id == id
+}
+
+pub spec fn Contents.has_dependents(self, id: AnchorId) -> Bool {
+  any key: Key { @depends(key, id) }
+}
+
+pub spec fn Contents.with_row(self, key: Key, row: Row) -> Contents {
+  Contents { rows: @rows.with_entry(key, row), anchors: @anchors }
+}
+
+pub spec fn Contents.without_row(self, key: Key) -> Contents {
+  Contents { rows: @rows.without(key), anchors: @anchors }
+}
+
+pub spec fn Contents.with_anchor(self, id: AnchorId, anchor: Anchor) -> Contents {
+  Contents { rows: @rows, anchors: @anchors.with_entry(id, anchor) }
+}
+
+pub spec fn Contents.without_anchor(self, id: AnchorId) -> Contents {
+  Contents { rows: @rows, anchors: @anchors.without(id) }
+}
+
+pub type Records {
+  tables: Tables,
+  pub readonly contents: ProofOnly<Contents>,
+  unused_id: ProofOnly<AnchorId>,
+}
+  claim if @tables.is_faithful { encodes(@tables, @contents, @unused_id) }
+  claim every pub method {
+    if @is_faithful() { (old self).is_faithful() }
+  }
+
+// The trees have acted as a map so far, which tables.stet explains.
+pub spec fn Records.is_faithful(self) -> Bool { @tables.is_faithful }
 
 pub fn create(folder: Path) { tables.create(folder) }
 
 pub fn open(folder: Path, access: Access) -> Records {
-  Records { tables: tables.open(folder, access) }
+  Records {
+    tables: tables.open(folder, access),
+    contents: proof_only(
+      Contents { rows: SpecMap<Key, Row>(), anchors: SpecMap<AnchorId, Anchor>() }
+    ),
+    unused_id: proof_only(1),
+  }
 }
 
 pub fn Records.commit(take self) { (take @tables).commit() }
@@ -57,18 +107,26 @@ pub fn Records.file_usage(self) -> (Int, Int) { @tables.file_usage() }
 
 // The number of bytes, and then the bytes. Such keys sort as their ids do, and none starts another.
 fn id_key(id: AnchorId) -> List<u8> {
+  claim result == id_bytes(id) by { unfold id_bytes(id) }
+
   size = id.bit_width().ceil_div(8)
   concat([[u8(size)], u64(id).be_bytes()[8 - size..]])
 }
 
 fn parse_id_key(key: [u8]) -> AnchorId? {
+  claim if result is some(found) { key == id_bytes(found) }
+
   var number: u64 = 0
   for byte in try key.slice(1, key.size) { number = (number <<% 8) | u64(byte) }
   id = try Size.of(number)
   if id_key(id) == key { id } else { none }
 }
 
-fn dependent_key(id: AnchorId, key: Key) -> List<u8> { id_key(id) + key.bytes }
+fn dependent_key(id: AnchorId, key: Key) -> List<u8> {
+  claim result == listing(id, key) by { unfold listing(id, key) }
+
+  id_key(id) + key.bytes
+}
 
 fn sample_key(sample: Sample, id: AnchorId) -> List<u8> { concat([sample.be_bytes(), id_key(id)]) }
 
@@ -84,21 +142,35 @@ fn Records.get<T: Bytes<bytes.Anywhere> + Owned>(edit self, tree: Tree, key: [u8
   decode<T>(tree, try @tables.get(tree, key))
 }
 
-fn Records.put<T: Bytes<bytes.Anywhere>>(edit self, tree: Tree, key: [u8], record: T) {
-  @tables.put(tree, key, bytes.encode(record))
-}
+pub fn Records.row(edit self, key: Key) -> Row? {
+  claim identical(@contents, old @contents)
+  claim if succeeds and @is_faithful() { result == @contents.rows.get(key) }
 
-pub fn Records.row(edit self, key: Key) -> Row? { @get<Row>(:rows, key) }
+  @get<Row>(:rows, key)
+}
 
 // Adds a row that isn't there, and lists it if it's a dependent.
 pub fn Records.add_row(edit self, key: Key, row: Row) {
-  @put(:rows, key, row)
+  proved require if @is_faithful() { not @contents.rows.has(key) }
+  claim identical(@contents, (old @contents).with_row(key, row))
+
+  @contents = proof_only(@contents.with_row(key, row))
+  @tables.put(:rows, key, bytes.encode(row))
   if row is :difference(id, _) { @tables.put(:dependents, dependent_key(id, key), []) }
 }
 
 // Returns the row that was there.
 pub fn Records.remove_row(edit self, key: Key) -> Row? {
+  claim if succeeds and @is_faithful() {
+    result == (old @contents).rows.get(key)
+      and identical(
+        @contents,
+        if result is none { old @contents } else { (old @contents).without_row(key) },
+      )
+  }
+
   row = try @row(key)
+  @contents = proof_only(@contents.without_row(key))
   @tables.remove(:rows, key)
   if row is :difference(id, _) { @tables.remove(:dependents, dependent_key(id, key)) }
 
@@ -106,6 +178,10 @@ pub fn Records.remove_row(edit self, key: Key) -> Row? {
 }
 
 pub fn Records.replace_row(edit self, key: Key, row: Row) {
+  claim if succeeds and @is_faithful() and (old @contents).rows.has(key) {
+    identical(@contents, (old @contents).without_row(key).with_row(key, row))
+  }
+
   _ = @remove_row(key)
   @add_row(key, row)
 }
@@ -119,6 +195,9 @@ pub fn Records.all_rows(edit self) -> List<(Key, Row)> {
 }
 
 pub fn Records.anchor(edit self, id: AnchorId) -> Anchor {
+  claim identical(@contents, old @contents)
+  claim if succeeds and @is_faithful() { @contents.anchors.get(id) == result }
+
   @get<Anchor>(:anchors, id_key(id)) else fail Damaged { problem: "anchor {id} is missing" }
 }
 
@@ -133,27 +212,66 @@ fn Records.next_id(edit self) -> AnchorId { @get<AnchorId>(:counters, next_id_ke
 
 // Adds an anchor, and lists it under its samples.
 pub fn Records.add_anchor(edit self, anchor: Anchor) -> AnchorId {
+  claim if succeeds and @is_faithful() {
+    not (old @contents).anchors.has(result)
+      and identical(@contents, (old @contents).with_anchor(result, anchor))
+  }
+
   id = @next_id()
-  @put(:counters, next_id_key, id + 1)
-  @put(:anchors, id_key(id), anchor)
-  for sample in samples.of_anchor(anchor.text) { @tables.put(:samples, sample_key(sample, id), []) }
+  following: AnchorId = id + 1
+  @unused_id = proof_only(following)
+  @contents = proof_only(@contents.with_anchor(id, anchor))
+  @tables.put(:counters, next_id_key, bytes.encode(following))
+  @tables.put(:anchors, id_key(id), bytes.encode(anchor))
+  for sample in samples.of_anchor(anchor.text) {
+    invariant if @tables.is_faithful { encodes(@tables, @contents, @unused_id) }
+
+    @tables.put(:samples, sample_key(sample, id), [])
+  }
 
   id
 }
 
 pub fn Records.hide_anchor(edit self, id: AnchorId) {
+  claim if succeeds and @is_faithful() {
+    (old @contents).anchors.get(id) is some(was)
+      and identical(@contents, (old @contents).with_anchor(id, Anchor {
+        text: was.text,
+        owner: none,
+      }))
+  }
+
   hidden = Anchor { text: @anchor(id).text, owner: none }
-  @put(:anchors, id_key(id), hidden)
+  @contents = proof_only(@contents.with_anchor(id, hidden))
+  @tables.put(:anchors, id_key(id), bytes.encode(hidden))
+}
+
+fn Records.has_dependents(edit self, id: AnchorId) -> Bool {
+  claim identical(@contents, old @contents)
+  claim if succeeds and @is_faithful() { result == @contents.has_dependents(id) }
+
+  not @tables.scan(:dependents, id_key(id), 1).is_empty()
 }
 
 // Removes an anchor, unless that would strand a dependent. Returns true if it did.
 pub fn Records.remove_anchor_if_unused(edit self, id: AnchorId) -> Bool {
-  if not @tables.scan(:dependents, id_key(id), 1).is_empty() { return false }
+  claim if succeeds and @is_faithful() {
+    result == not (old @contents).has_dependents(id)
+      and identical(
+        @contents,
+        if result { (old @contents).without_anchor(id) } else { old @contents },
+      )
+  }
+
+  if @has_dependents(id) { return false }
   for sample in samples.of_anchor(@anchor(id).text) {
+    invariant if @tables.is_faithful { encodes(@tables, @contents, @unused_id) }
+
     @tables.remove(:samples, sample_key(sample, id))
   }
 
   @tables.remove(:countdowns, id_key(id))
+  @contents = proof_only(@contents.without_anchor(id))
   @tables.remove(:anchors, id_key(id))
   true
 }
@@ -164,11 +282,19 @@ pub fn Records.countdown(edit self, id: AnchorId) -> Size {
 }
 
 pub fn Records.set_countdown(edit self, id: AnchorId, changes: Size) {
-  @put(:countdowns, id_key(id), changes)
+  @tables.put(:countdowns, id_key(id), bytes.encode(changes))
 }
 
 // In the order of their keys.
 pub fn Records.dependents_of(edit self, id: AnchorId) -> List<Key> {
+  claim identical(@contents, old @contents)
+  claim if succeeds and @is_faithful() {
+    (every key: Key { result.has(key) == @contents.depends(key, id) })
+      and every j in 0..result.size {
+        every i in 0..j { result[i] != result[j] }
+      }
+  }
+
   prefix = id_key(id)
   @tables.scan(:dependents, prefix)
     .map(entry => parse_key(entry.key[prefix.size..]) else fail unreadable(:dependents))
