@@ -36,30 +36,37 @@ fn stored_size_of(families: [Family]) -> Int {
 }
 
 // One of the family's rows has this key, and reads as this text.
-spec fn has_row(family: Family, key: Key, text: [u8]) -> Bool {
+pub spec fn has_row(family: Family, key: Key, text: [u8]) -> Bool {
   (family.anchor.owner == key and family.anchor.text == text)
     or has_dependent(family.anchor.text, family.dependents, key, text)
 }
 
-spec fn any_has_row(families: [Family], key: Key, text: [u8]) -> Bool {
+pub spec fn any_has_row(families: [Family], key: Key, text: [u8]) -> Bool {
   any family in families { has_row(family, key, text) }
 }
 
-spec fn has_dependent(anchor: [u8], dependents: [Dependent], key: Key, text: [u8]) -> Bool {
+pub spec fn has_dependent(anchor: [u8], dependents: [Dependent], key: Key, text: [u8]) -> Bool {
   any dependent in dependents {
     dependent.key == key and delta.spelled(anchor, dependent.delta) == text
   }
 }
 
 // Every difference fits the anchor, so nothing here has a reason to fail.
-spec fn is_sound(family: Family) -> Bool {
+pub spec fn is_sound(family: Family) -> Bool {
   every dependent in family.dependents {
     delta.spelled(family.anchor.text, dependent.delta) is not none
   }
 }
 
+// Every difference fits the anchor, and spells a row that a list has room for.
+pub spec fn is_readable(family: Family) -> Bool {
+  every dependent in family.dependents {
+    delta.spelled(family.anchor.text, dependent.delta) is some(row) and row.size <= 1 << 48
+  }
+}
+
 // No difference takes more than half the size of its row.
-spec fn is_lean(family: Family) -> Bool {
+pub spec fn is_lean(family: Family) -> Bool {
   every dependent in family.dependents {
     delta.spelled(family.anchor.text, dependent.delta) is some(row)
       and 2 * dependent.delta.size <= row.size
@@ -84,7 +91,7 @@ fn Family.promoted(self, heir: Size) -> List<Family> {
   }
 
   claim if succeeds {
-    every family in result { is_lean(family) }
+    every family in result { is_readable(family) and is_lean(family) }
   }
 
   claim if succeeds {
@@ -170,7 +177,7 @@ pub fn Family.remedied(self, edited: Key?) -> (List<Family>, Weighing) {
 
   // A promotion leaves no difference that's over half the size of its row.
   claim if succeeds and result.1.promotes() {
-    every family in result.0 { is_lean(family) }
+    every family in result.0 { is_readable(family) and is_lean(family) }
   }
 
   // In a family of up to 32, no other row's promotion would take fewer bytes.
@@ -186,7 +193,7 @@ pub fn Family.remedied(self, edited: Key?) -> (List<Family>, Weighing) {
     invariant if best is some(so_far) {
       so_far.size > 0
         and so_far[0].anchor.owner != edited
-        and (every family in so_far { is_lean(family) })
+        and (every family in so_far { is_readable(family) and is_lean(family) })
         and (every at in heirs[..tried] { size_of_all(so_far) <= size_of_all(@promoted(at)) })
         and every key: Key, text: List<u8> {
           any_has_row(so_far, key, text) == has_row(self, key, text)
@@ -216,11 +223,13 @@ pub fn Family.remedied(self, edited: Key?) -> (List<Family>, Weighing) {
 fn Family.split(self, founder: Size) -> (Family, Family) {
   require founder < @dependents.size
   claim if is_sound(self) { succeeds and is_sound(result.0) }
-  claim if succeeds { result.0.anchor == @anchor }
+  claim if succeeds { result.0.anchor == @anchor and is_readable(result.1) }
   claim if succeeds and is_lean(self) { is_lean(result.0) and is_lean(result.1) }
   claim if succeeds {
     every key: Key, text: List<u8> {
-      has_row(self, key, text) == (has_row(result.0, key, text) or has_row(result.1, key, text))
+      has_dependent(@anchor.text, @dependents, key, text)
+        == (has_dependent(@anchor.text, result.0.dependents, key, text)
+          or has_row(result.1, key, text))
     }
   }
 
@@ -281,9 +290,28 @@ pub fn Family.regroup(edit self) -> List<Family> {
     every group in result { is_lean(group) }
   }
 
+  claim if succeeds {
+    @anchor == (old self).anchor and every group in result { is_readable(group) }
+  }
+
+  // The anchor's own row stays where it is.
+  claim if succeeds {
+    every name: Key, text: List<u8> {
+      if any_has_row(result, name, text) {
+        has_dependent(@anchor.text, (old self).dependents, name, text)
+      }
+    }
+  }
+
   var founded = List<Family>()
   for key in @founders() {
     invariant if is_sound(old self) { is_sound(self) }
+    invariant every name: Key, text: List<u8> {
+      if any_has_row(founded, name, text) or has_dependent(@anchor.text, @dependents, name, text) {
+        has_dependent(@anchor.text, (old self).dependents, name, text)
+      }
+    }
+
     invariant if is_lean(old self) {
       is_lean(self) and every group in founded { is_lean(group) }
     }

@@ -8,6 +8,12 @@ import ./page_file { FolderProblem }
 import ./records { Key, Records }
 import ./report
 import ./store
+import ./trees
+
+// The claims on `put` and `remove` cover every change, since no command has another way to make
+// one.
+claim never uses trees.Trees.put except [store.put, store.remove]
+claim never uses trees.Trees.remove except [store.put, store.remove]
 
 // Stores rows that are nearly the same as differences from a shared anchor row.
 data Options {

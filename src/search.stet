@@ -1,6 +1,6 @@
 // Finds the anchor that a text differs least from.
 import ./delta { Encoder }
-import ./records { AnchorId, Records, Row }
+import ./records { AnchorId, Contents, Records, Row }
 import ./samples
 
 // These keep a search's work the same however many anchors there are.
@@ -19,19 +19,36 @@ fn likely_anchors(edit records: Records, text: [u8]) -> List<AnchorId> {
   votes.keys().sorted_by(id => -votes[id]).first_items(max_comparisons)
 }
 
+// The row is a difference that reads as this text, and takes at most half its size.
+pub spec fn fits(held: Contents, row: Row, text: [u8]) -> Bool {
+  row is :difference(id, changes)
+    and held.anchors.get(id) is some(anchor)
+    and delta.spelled(anchor.text, changes) == text
+    and 2 * changes.size <= text.size
+}
+
 // Returns `text` as a difference, or none if no anchor that was found would halve its size.
 // `previous` is the anchor that the row had before this edit, which is always tried.
 pub fn best_difference(edit records: Records, text: [u8], previous: AnchorId?) -> Row? {
+  claim identical(records.contents, old records.contents)
+  claim if records.is_faithful() { (old records).is_faithful() }
+  claim if succeeds and records.is_faithful() and result is some(row) {
+    fits(records.contents, row, text)
+  }
+
   var ids = likely_anchors(edit records, text)
   if previous is some(id) { ids.push_unique(id) }
 
   var best: Row? = none, size_to_beat = text.size / 2 + 1
   for id in ids {
+    invariant size_to_beat <= text.size / 2 + 1
+    invariant if records.is_faithful() and best is some(row) { fits(records.contents, row, text) }
+
     anchor = records.anchor(id)
-    delta = Encoder(anchor.text).encode(text)
-    if delta.size < size_to_beat {
-      size_to_beat = delta.size
-      best = :difference(id, delta)
+    changes = Encoder(anchor.text).encode(text)
+    if changes.size < size_to_beat {
+      size_to_beat = changes.size
+      best = :difference(id, changes)
     }
   }
 

@@ -1,19 +1,73 @@
 // Reads and changes rows, in terms of the records that hold them.
+part proofs/store
+
 import ./damage { Damaged }
+import ./delta
 import ./family { Dependent, Family, Weighing }
-import ./records { Anchor, AnchorId, Key, Records, Row }
+import ./records { Anchor, AnchorId, Contents, Key, Records, Row }
 import ./search
 import ./trees { Trees }
+
+// What a row reads as, or none if it isn't there or can't be read.
+pub spec fn text_at(held: Contents, key: Key) -> List<u8>? { text_in(held, try held.rows.get(key)) }
+
+pub spec fn text_in(held: Contents, row: Row) -> List<u8>? {
+  match row {
+    :whole(id) => (try held.anchors.get(id)).text
+    :difference(id, changes) => delta.spelled((try held.anchors.get(id)).text, changes)
+  }
+}
+
+// No row is stranded: each can be read, and one that's whole owns its anchor.
+spec fn is_sound(held: Contents) -> Bool {
+  every key: Key {
+    if held.rows.get(key) is some(row) {
+      text_at(held, key) is not none
+        and if row is :whole(id) { held.anchors.get(id) is some(anchor) and anchor.owner == key }
+    }
+  }
+}
+
+// No difference takes more than half the size of its row.
+spec fn is_lean(held: Contents) -> Bool {
+  every key: Key {
+    if held.rows.get(key) is some(:difference(_, changes)) {
+      text_at(held, key) is some(text) and 2 * changes.size <= text.size
+    }
+  }
+}
+
+// Every row but the edited one reads as it did, and the store is as sound and as lean as it was.
+spec fn keeps_rows(before: Contents, after: Contents, edited: Key?) -> Bool {
+  is_sound(after)
+    and (every key: Key { key == edited or text_at(after, key) == text_at(before, key) })
+    and if is_lean(before) { is_lean(after) }
+}
+
+// A new store is sound and lean, so `put` and `remove` keep it so for good.
+pub proof fn an_empty_store_is_sound(held: Contents) {
+  claim if held.rows.is_empty() { is_sound(held) and is_lean(held) }
+}
+
+// The claims below are about a call that began with a sound store, and whose trees were faithful.
+spec fn is_covered(before: Records, after: Records) -> Bool {
+  is_sound(before.contents) and after.is_faithful()
+}
 
 pub fn get(edit records: Records, key: Key) -> List<u8>? {
   // A row comes from at most two stored records.
   claim Trees.get.calls.size <= 2 and Trees.scan never called
+  claim identical(records.contents, old records.contents)
+  claim if succeeds and records.is_faithful() { result == text_at(records.contents, key) }
 
   row = try records.row(key)
   text_of(edit records, row)
 }
 
 pub fn text_of(edit records: Records, row: Row) -> List<u8> {
+  claim identical(records.contents, old records.contents)
+  claim if succeeds and records.is_faithful() { text_in(records.contents, row) == result }
+
   anchor = records.anchor(row.anchor_id())
   match row {
     :whole(_) => anchor.text
@@ -31,6 +85,12 @@ pub fn check(edit records: Records) {
 pub data Outcome { weighing: Weighing? = none }
 
 pub fn put(edit records: Records, key: Key, text: [u8]) -> Outcome {
+  // The row reads back exactly, no other row changes, and none is stranded.
+  claim if succeeds and is_covered(old records, records) {
+    text_at(records.contents, key) == text
+      and keeps_rows(old records.contents, records.contents, key)
+  }
+
   if get(edit records, key) == text { return Outcome {} }
   left = if records.remove_row(key) is some(row) { leave_anchor(edit records, row) } else { none }
 
@@ -51,6 +111,13 @@ pub fn put(edit records: Records, key: Key, text: [u8]) -> Outcome {
 
 // Returns none if there's no such row.
 pub fn remove(edit records: Records, key: Key) -> Outcome? {
+  // The row is gone, no other row changes, and none is stranded.
+  claim if succeeds and is_covered(old records, records) {
+    (result is not none) == (old records.contents).rows.has(key)
+      and not records.contents.rows.has(key)
+      and keeps_rows(old records.contents, records.contents, key)
+  }
+
   row = try records.remove_row(key)
   left = leave_anchor(edit records, row)
   settle(edit records, left, key)
@@ -69,9 +136,14 @@ fn leave_anchor(edit records: Records, row: Row) -> Left? {
 }
 
 fn settle(edit records: Records, left: Left?, edited: Key) -> Outcome {
+  claim if records.is_faithful() { (old records).is_faithful() }
+  claim if succeeds and is_covered(old records, records) {
+    keeps_rows(old records.contents, records.contents, none)
+  }
+
   Left { id, has_lost_owner } = left else return Outcome {}
   if has_lost_owner {
-    return Outcome { weighing: remedy(edit records, id, load_family(edit records, id), edited) }
+    return Outcome { weighing: remedy(edit records, id, edited) }
   }
 
   count_change(edit records, id, 1)
@@ -79,10 +151,20 @@ fn settle(edit records: Records, left: Left?, edited: Key) -> Outcome {
 }
 
 // Keeps a hidden copy or promotes a dependent in its place, whichever takes fewer bytes.
-fn remedy(edit records: Records, id: AnchorId, hidden: Family, edited: Key?) -> Weighing {
+fn remedy(edit records: Records, id: AnchorId, edited: Key?) -> Weighing {
+  claim if records.is_faithful() { (old records).is_faithful() }
+  claim if succeeds and is_covered(old records, records) {
+    keeps_rows(old records.contents, records.contents, none)
+  }
+
+  hidden = load_family(edit records, id)
   (kept, weighing) = hidden.remedied(edited)
   if weighing.promotes() {
-    for group in kept { move_rows(edit records, group) }
+    proof if is_covered(old records, records) {
+      families_can_move(records.contents, id, hidden, kept)
+    }
+
+    move_families(edit records, kept)
     _ = records.remove_anchor_if_unused(id)
   }
 
@@ -101,33 +183,127 @@ fn count_change(edit records: Records, id: AnchorId, weight: Size) {
 
 // Picks new anchors for dependents that have drifted, and asks again whether a hidden copy pays.
 fn review(edit records: Records, id: AnchorId) {
+  claim if records.is_faithful() { (old records).is_faithful() }
+  claim if succeeds and is_covered(old records, records) {
+    keeps_rows(old records.contents, records.contents, none)
+  }
+
   var members = load_family(edit records, id)
-  for group in members.regroup() { move_rows(edit records, group) }
+  spec loaded = members
+  groups = members.regroup()
+  proof if is_covered(old records, records) {
+    a_loaded_family_is_sound(records.contents, id, loaded)
+    families_can_move(records.contents, id, loaded, groups)
+  }
+
+  move_families(edit records, groups)
   records.set_countdown(id, members.dependents.size / 2)
   if members.anchor.owner is none and not records.remove_anchor_if_unused(id) {
-    _ = remedy(edit records, id, members, none)
+    _ = remedy(edit records, id, none)
   }
 }
 
+// The family is this anchor and all its dependents, as they're stored.
+spec fn is_family_of(held: Contents, id: AnchorId, members: Family) -> Bool {
+  held.anchors.get(id) == members.anchor
+    and (every dependent in members.dependents {
+      held.rows.get(dependent.key) == Row.difference(id, dependent.delta)
+    })
+    and every key: Key {
+      members.dependents.count(dependent => dependent.key == key) == Int(held.depends(key, id))
+    }
+}
+
 fn load_family(edit records: Records, id: AnchorId) -> Family {
+  claim identical(records.contents, old records.contents)
+  claim if records.is_faithful() { (old records).is_faithful() }
+  claim if succeeds and records.is_faithful() { is_family_of(records.contents, id, result) }
+
   var dependents = List<Dependent>()
-  for key in records.dependents_of(id) {
-    if records.row(key) is not some(:difference(anchor_id, delta)) or anchor_id != id {
+  keys = records.dependents_of(id)
+  spec listed = records
+  for at, key in keys {
+    invariant if records.is_faithful() {
+      listed.is_faithful()
+        and (every dependent in dependents {
+          records.contents.rows.get(dependent.key) == Row.difference(id, dependent.delta)
+        })
+        and every name: Key {
+          dependents.count(dependent => dependent.key == name) == Int(keys[..at].has(name))
+        }
+    }
+
+    if records.row(key) is not some(:difference(anchor_id, changes)) or anchor_id != id {
       fail Damaged { problem: "row {key} is wrongly listed under anchor {id}" }
     }
 
-    dependents.push(Dependent { key, delta })
+    dependents.push(Dependent { key, delta: changes })
   }
 
   Family { anchor: records.anchor(id), dependents }
 }
 
+// Each of the family's rows is in the store, with the same text.
+spec fn can_move(held: Contents, to: Family) -> Bool {
+  (if to.anchor.owner is some(key) { text_at(held, key) == to.anchor.text })
+    and (every dependent in to.dependents {
+      held.rows.has(dependent.key)
+        and text_at(held, dependent.key) == delta.spelled(to.anchor.text, dependent.delta)
+    })
+}
+
+// The anchors that were there are as they were.
+spec fn keeps_anchors(before: Contents, after: Contents) -> Bool {
+  every id: AnchorId {
+    if before.anchors.has(id) { after.anchors.get(id) == before.anchors.get(id) }
+  }
+}
+
+spec fn only_moves(before: Contents, after: Contents, is_still_lean: Bool) -> Bool {
+  is_sound(after)
+    and (every key: Key { text_at(after, key) == text_at(before, key) })
+    and keeps_anchors(before, after)
+    and if is_lean(before) and is_still_lean { is_lean(after) }
+}
+
+fn move_families(edit records: Records, groups: [Family]) {
+  spec before = old records.contents
+  spec is_ready = is_sound(before) and every group in groups { can_move(before, group) }
+  spec are_lean = every group in groups { family.is_lean(group) }
+  claim if records.is_faithful() { (old records).is_faithful() }
+  claim if succeeds and records.is_faithful() and is_ready {
+    only_moves(before, records.contents, are_lean)
+  }
+
+  for group in groups {
+    invariant if records.is_faithful() { (old records).is_faithful() }
+    invariant if records.is_faithful() and is_ready {
+      only_moves(before, records.contents, are_lean)
+    }
+
+    move_rows(edit records, group)
+  }
+}
+
 // Stores a new family, in place of its rows' old records.
 fn move_rows(edit records: Records, to: Family) {
+  spec before = old records.contents
+  spec is_ready = is_sound(before) and can_move(before, to)
+  claim if records.is_faithful() { (old records).is_faithful() }
+  claim if succeeds and records.is_faithful() and is_ready {
+    only_moves(before, records.contents, family.is_lean(to))
+  }
+
   id = records.add_anchor(to.anchor)
   records.set_countdown(id, to.dependents.size / 2)
   if to.anchor.owner is some(key) { records.replace_row(key, :whole(id)) }
   for dependent in to.dependents {
+    invariant if records.is_faithful() { (old records).is_faithful() }
+    invariant if records.is_faithful() and is_ready {
+      only_moves(before, records.contents, family.is_lean(to))
+        and records.contents.anchors.get(id) == to.anchor
+    }
+
     records.replace_row(dependent.key, :difference(id, dependent.delta))
   }
 }
