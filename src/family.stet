@@ -17,11 +17,11 @@ const max_founders = 8
 const anchor_overhead = 200
 
 // The bytes that a family takes. The claims use these two, which can't overflow.
-spec fn size_of(family: Family) -> Int {
+pub spec fn size_of(family: Family) -> Int {
   family.anchor.text.size + family.dependents.sum(dependent => dependent.delta.size)
 }
 
-spec fn size_of_all(families: [Family]) -> Int { families.sum(family => size_of(family)) }
+pub spec fn size_of_all(families: [Family]) -> Int { families.sum(family => size_of(family)) }
 
 pub fn Family.stored_size(self) -> Int {
   claim result == size_of(self)
@@ -49,6 +49,15 @@ pub spec fn has_dependent(anchor: [u8], dependents: [Dependent], key: Key, text:
   any dependent in dependents {
     dependent.key == key and delta.spelled(anchor, dependent.delta) == text
   }
+}
+
+// How many of the family's rows have this key.
+pub spec fn copies(family: Family, key: Key) -> Int {
+  Int(family.anchor.owner == key) + family.dependents.count(dependent => dependent.key == key)
+}
+
+pub spec fn copies_in_all(families: [Family], key: Key) -> Int {
+  families.sum(family => copies(family, key))
 }
 
 // Every difference fits the anchor, so nothing here has a reason to fail.
@@ -100,6 +109,12 @@ fn Family.promoted(self, heir: Size) -> List<Family> {
     }
   }
 
+  claim if succeeds {
+    every key: Key {
+      copies_in_all(result, key) == @dependents.count(dependent => dependent.key == key)
+    }
+  }
+
   text = rebuild(@anchor, @dependents[heir].delta)
   encoder = Encoder(text)
   var dependents = List<Dependent>(), loners = List<Family>()
@@ -109,6 +124,13 @@ fn Family.promoted(self, heir: Size) -> List<Family> {
         == (has_dependent(text, dependents, key, row)
           or any_has_row(loners, key, row)
           or (heir < at and key == @dependents[heir].key and row == text))
+    }
+
+    invariant every key: Key {
+      @dependents[..at].count(each => each.key == key)
+        == dependents.count(each => each.key == key)
+          + copies_in_all(loners, key)
+          + Int(heir < at and key == @dependents[heir].key)
     }
 
     if at == heir { continue }
@@ -164,6 +186,10 @@ pub fn Family.remedied(self, edited: Key?) -> (List<Family>, Weighing) {
     every key: Key, text: List<u8> { any_has_row(result.0, key, text) == has_row(self, key, text) }
   }
 
+  claim if succeeds {
+    every key: Key { copies_in_all(result.0, key) == copies(self, key) }
+  }
+
   // The weighing says truly what was chosen, and that's the smaller.
   claim if succeeds {
     result.1.hidden_size == size_of(self)
@@ -192,6 +218,7 @@ pub fn Family.remedied(self, edited: Key?) -> (List<Family>, Weighing) {
   for tried, heir in heirs {
     invariant if best is some(so_far) {
       so_far.size > 0
+        and (every key: Key { copies_in_all(so_far, key) == copies(self, key) })
         and so_far[0].anchor.owner != edited
         and (every family in so_far { is_readable(family) and is_lean(family) })
         and (every at in heirs[..tried] { size_of_all(so_far) <= size_of_all(@promoted(at)) })

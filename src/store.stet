@@ -37,6 +37,44 @@ spec fn is_lean(held: Contents) -> Bool {
   }
 }
 
+spec fn delta_size(row: Row) -> Int {
+  if row is :difference(_, changes) { changes.size } else { 0 }
+}
+
+// The bytes that the anchors and the differences take.
+pub spec fn stored_bytes(held: Contents) -> Int {
+  held.anchors.entry_list().sum(entry => entry.value.text.size)
+    + held.rows.entry_list().sum(entry => delta_size(entry.value))
+}
+
+// The same, of just one anchor and its dependents.
+spec fn family_bytes(held: Contents, id: AnchorId) -> Int {
+  (if held.anchors.get(id) is some(anchor) { anchor.text.size } else { 0 }) + delta_bytes(held, id)
+}
+
+spec fn delta_bytes(held: Contents, id: AnchorId) -> Int {
+  held.rows.entry_list()
+    .sum(entry => if entry.value.anchor_id() == id { delta_size(entry.value) } else { 0 })
+}
+
+spec fn bytes_outside(held: Contents, id: AnchorId) -> Int {
+  stored_bytes(held) - family_bytes(held, id)
+}
+
+// The store holds the remedy that this weighing chose for the anchor.
+spec fn holds_remedy(held: Contents, id: AnchorId, weighing: Weighing) -> Bool {
+  if weighing.promoted_size <= weighing.hidden_size {
+    not held.anchors.has(id) and held.rows.get(weighing.heir) is some(:whole(_))
+  } else {
+    held.anchors.get(id) is some(anchor) and anchor.owner is none
+  }
+}
+
+// The anchor that this row owns, if other rows depend on it.
+spec fn needed_anchor(held: Contents, key: Key) -> AnchorId? {
+  if held.rows.get(key) is some(:whole(id)) and held.has_dependents(id) { id } else { none }
+}
+
 // Every row but the edited one reads as it did, and the store is as sound and as lean as it was.
 spec fn keeps_rows(before: Contents, after: Contents, edited: Key?) -> Bool {
   is_sound(after)
@@ -91,13 +129,40 @@ pub fn put(edit records: Records, key: Key, text: [u8]) -> Outcome {
       and keeps_rows(old records.contents, records.contents, key)
   }
 
+  // If other rows depended on its old text, the store holds the smaller remedy, in just the bytes
+  // that were weighed. They include the new text's difference if that joined the family.
+  claim if succeeds and is_covered(old records, records) {
+    before = old records.contents
+    if needed_anchor(before, key) is some(id) and text_at(before, key) != text {
+      result.weighing is some(weighing) and holds_remedy(records.contents, id, weighing) and {
+        joined = weighing.hidden_size - family_bytes(before, id)
+        apart = stored_bytes(records.contents)
+          - bytes_outside(before, id)
+          - min(weighing.hidden_size, weighing.promoted_size)
+        (apart == 0 and 0 <= 2 * joined <= text.size)
+          or (joined == 0
+            and records.contents.rows.get(key) is some(row)
+            and apart == if row is :whole(_) { text.size } else { delta_size(row) })
+      }
+    } else {
+      result.weighing is none
+    }
+  }
+
   if get(edit records, key) == text { return Outcome {} }
   left = if records.remove_row(key) is some(row) { leave_anchor(edit records, row) } else { none }
+  spec vacated = records.contents
+  proof if is_covered(old records, records) {
+    a_row_is_taken_out(old records.contents, vacated, key, left)
+  }
 
   // The new text goes in first. If it depends on the old one, both remedies have to pay for it.
   row = search.best_difference(edit records, text, left?.id)
     else Row.whole(records.add_anchor(Anchor { text, owner: key }))
   records.add_row(key, row)
+  proof if is_covered(old records, records) {
+    a_row_is_put_in(vacated, records.contents, key, text, row, left)
+  }
 
   outcome = settle(edit records, left, key)
 
@@ -118,19 +183,67 @@ pub fn remove(edit records: Records, key: Key) -> Outcome? {
       and keeps_rows(old records.contents, records.contents, key)
   }
 
+  // If other rows depended on it, the store holds the smaller remedy, in just the bytes that were
+  // weighed.
+  claim if succeeds and is_covered(old records, records) and result is some(outcome) {
+    before = old records.contents
+    if needed_anchor(before, key) is some(id) {
+      outcome.weighing is some(weighing)
+        and holds_remedy(records.contents, id, weighing)
+        and weighing.hidden_size == family_bytes(before, id)
+        and stored_bytes(records.contents)
+          == bytes_outside(before, id) + min(weighing.hidden_size, weighing.promoted_size)
+    } else {
+      outcome.weighing is none
+    }
+  }
+
   row = try records.remove_row(key)
   left = leave_anchor(edit records, row)
+  proof if is_covered(old records, records) {
+    a_row_is_taken_out(old records.contents, records.contents, key, left)
+  }
+
   settle(edit records, left, key)
 }
 
 // An anchor that a row has left, and that other rows still need.
 data Left { id: AnchorId, has_lost_owner: Bool }
 
+// The row's anchor is hidden if the row owned it, and is gone if it's hidden and has no dependents.
+spec fn has_left(before: Contents, after: Contents, row: Row, left: Left?) -> Bool {
+  id = row.anchor_id()
+  anchor = before.anchors.get(id) else return false
+  was_owner = row is :whole(_)
+  hidden = if was_owner {
+    before.with_anchor(id, Anchor { text: anchor.text, owner: none })
+  } else {
+    before
+  }
+
+  if (was_owner or anchor.owner is none) and not before.has_dependents(id) {
+    left is none and identical(after, hidden.without_anchor(id))
+  } else {
+    left == Left { id, has_lost_owner: was_owner } and identical(after, hidden)
+  }
+}
+
 // Updates the anchor of a row that was just removed. Returns none if it's no longer needed.
 fn leave_anchor(edit records: Records, row: Row) -> Left? {
+  claim if records.is_faithful() { (old records).is_faithful() }
+  claim if succeeds and records.is_faithful() {
+    has_left(old records.contents, records.contents, row, result)
+  }
+
   id = row.anchor_id()
   has_lost_owner = row is :whole(_)
   if has_lost_owner { records.hide_anchor(id) }
+  prove if records.is_faithful() {
+    every key: Key {
+      records.contents.depends(key, id) == (old records.contents).depends(key, id)
+    }
+  }
+
   if records.anchor(id).owner is none and records.remove_anchor_if_unused(id) { return none }
   Left { id, has_lost_owner }
 }
@@ -139,6 +252,15 @@ fn settle(edit records: Records, left: Left?, edited: Key) -> Outcome {
   claim if records.is_faithful() { (old records).is_faithful() }
   claim if succeeds and is_covered(old records, records) {
     keeps_rows(old records.contents, records.contents, none)
+  }
+
+  claim if succeeds and is_covered(old records, records) {
+    if left is some(Left { id: anchor_id, has_lost_owner: true }) {
+      result.weighing is some(weighing)
+        and is_remedied(old records.contents, records.contents, anchor_id, weighing)
+    } else {
+      result.weighing is none
+    }
   }
 
   Left { id, has_lost_owner } = left else return Outcome {}
@@ -150,6 +272,17 @@ fn settle(edit records: Records, left: Left?, edited: Key) -> Outcome {
   Outcome {}
 }
 
+// The weighing is of the family as it was stored, and only that family has changed.
+spec fn is_remedied(before: Contents, after: Contents, id: AnchorId, weighing: Weighing) -> Bool {
+  holds_remedy(after, id, weighing)
+    and weighing.hidden_size == family_bytes(before, id)
+    and stored_bytes(after)
+      == bytes_outside(before, id) + min(weighing.hidden_size, weighing.promoted_size)
+    and every key: Key {
+      before.depends(key, id) or after.rows.get(key) == before.rows.get(key)
+    }
+}
+
 // Keeps a hidden copy or promotes a dependent in its place, whichever takes fewer bytes.
 fn remedy(edit records: Records, id: AnchorId, edited: Key?) -> Weighing {
   claim if records.is_faithful() { (old records).is_faithful() }
@@ -157,14 +290,30 @@ fn remedy(edit records: Records, id: AnchorId, edited: Key?) -> Weighing {
     keeps_rows(old records.contents, records.contents, none)
   }
 
+  claim if succeeds and is_covered(old records, records) {
+    is_remedied(old records.contents, records.contents, id, result)
+  }
+
+  // What's weighed is the whole family, so the claims on `remedied` are about the stored rows.
+  claim if succeeds and records.is_faithful() {
+    any Family.remedied(members, _) returned choice {
+      is_family_of(old records.contents, id, members) and choice.1 == result
+    }
+  }
+
   hidden = load_family(edit records, id)
+  proof if is_covered(old records, records) {
+    a_loaded_family_has_its_size(records.contents, id, hidden)
+  }
+
   (kept, weighing) = hidden.remedied(edited)
   if weighing.promotes() {
     proof if is_covered(old records, records) {
       families_can_move(records.contents, id, hidden, kept)
     }
 
-    move_families(edit records, kept)
+    move_families(edit records, proof_only(id), kept)
+    proof all_have_left(old records.contents, records.contents, id, hidden, kept)
     _ = records.remove_anchor_if_unused(id)
   }
 
@@ -177,6 +326,11 @@ fn drift_weight(delta_size: Size, row_size: Size) -> Size { 1 + 16 * delta_size 
 // Notes that a dependent has come or gone. A review reads the whole family, so the next one waits
 // for half as many changes as it has dependents, and each change pays a bounded share.
 fn count_change(edit records: Records, id: AnchorId, weight: Size) {
+  claim if records.is_faithful() { (old records).is_faithful() }
+  claim if succeeds and is_covered(old records, records) {
+    keeps_rows(old records.contents, records.contents, none)
+  }
+
   remaining = records.countdown(id) - weight
   if remaining > 0 { records.set_countdown(id, remaining) } else { review(edit records, id) }
 }
@@ -196,7 +350,7 @@ fn review(edit records: Records, id: AnchorId) {
     families_can_move(records.contents, id, loaded, groups)
   }
 
-  move_families(edit records, groups)
+  move_families(edit records, proof_only(id), groups)
   records.set_countdown(id, members.dependents.size / 2)
   if members.anchor.owner is none and not records.remove_anchor_if_unused(id) {
     _ = remedy(edit records, id, none)
@@ -266,7 +420,34 @@ spec fn only_moves(before: Contents, after: Contents, is_still_lean: Bool) -> Bo
     and if is_lean(before) and is_still_lean { is_lean(after) }
 }
 
-fn move_families(edit records: Records, groups: [Family]) {
+// Of the anchor's dependents, just these families' rows have left it, and they take just their
+// size.
+spec fn have_left(before: Contents, after: Contents, from: AnchorId, groups: [Family]) -> Bool {
+  opaque
+  bytes_outside(after, from) == bytes_outside(before, from) + family.size_of_all(groups)
+    and keeps_anchors(before, after)
+    and (every key: Key {
+      if family.copies_in_all(groups, key) == 0 {
+        after.rows.get(key) == before.rows.get(key)
+      } else {
+        not after.depends(key, from)
+      }
+    })
+    and every group in groups {
+      if group.anchor.owner is some(key) { after.rows.get(key) is some(:whole(_)) }
+    }
+}
+
+// The families' rows are dependents of this anchor, and none is there twice.
+spec fn can_leave(held: Contents, from: AnchorId, groups: [Family]) -> Bool {
+  opaque
+  held.anchors.has(from) and every key: Key {
+    family.copies_in_all(groups, key) <= Int(held.depends(key, from))
+  }
+}
+
+// Stores new families for some of the dependents of the anchor `from`.
+fn move_families(edit records: Records, from: ProofOnly<AnchorId>, groups: [Family]) {
   spec before = old records.contents
   spec is_ready = is_sound(before) and every group in groups { can_move(before, group) }
   spec are_lean = every group in groups { family.is_lean(group) }
@@ -275,18 +456,29 @@ fn move_families(edit records: Records, groups: [Family]) {
     only_moves(before, records.contents, are_lean)
   }
 
-  for group in groups {
+  claim if succeeds and records.is_faithful() and can_leave(before, from, groups) {
+    have_left(before, records.contents, from, groups)
+  }
+
+  proof none_has_left(before, from, groups[..0])
+  for at, group in groups {
     invariant if records.is_faithful() { (old records).is_faithful() }
     invariant if records.is_faithful() and is_ready {
       only_moves(before, records.contents, are_lean)
     }
 
-    move_rows(edit records, group)
+    invariant if records.is_faithful() and can_leave(before, from, groups) {
+      have_left(before, records.contents, from, groups[..at])
+    }
+
+    spec so_far = records.contents
+    move_rows(edit records, from, group)
+    proof one_more_family_leaves(before, so_far, records.contents, from, groups, at)
   }
 }
 
 // Stores a new family, in place of its rows' old records.
-fn move_rows(edit records: Records, to: Family) {
+fn move_rows(edit records: Records, from: ProofOnly<AnchorId>, to: Family) {
   spec before = old records.contents
   spec is_ready = is_sound(before) and can_move(before, to)
   claim if records.is_faithful() { (old records).is_faithful() }
@@ -294,16 +486,28 @@ fn move_rows(edit records: Records, to: Family) {
     only_moves(before, records.contents, family.is_lean(to))
   }
 
+  claim if succeeds and records.is_faithful() and can_leave(before, from, [to]) {
+    have_left(before, records.contents, from, [to])
+  }
+
   id = records.add_anchor(to.anchor)
   records.set_countdown(id, to.dependents.size / 2)
   if to.anchor.owner is some(key) { records.replace_row(key, :whole(id)) }
-  for dependent in to.dependents {
+  proof the_owner_leaves(before, from, to, id)
+  for at, dependent in to.dependents {
     invariant if records.is_faithful() { (old records).is_faithful() }
     invariant if records.is_faithful() and is_ready {
       only_moves(before, records.contents, family.is_lean(to))
         and records.contents.anchors.get(id) == to.anchor
     }
 
+    invariant if records.is_faithful() and can_leave(before, from, [to]) {
+      not before.anchors.has(id) and is_leaving(before, records.contents, from, to, at)
+    }
+
+    proof a_dependent_leaves(before, records.contents, from, to, at, id)
     records.replace_row(dependent.key, :difference(id, dependent.delta))
   }
+
+  proof a_family_has_left(before, records.contents, from, to)
 }
