@@ -1,5 +1,5 @@
 // Reads and changes rows, in terms of the records that hold them.
-part proofs/store
+part rules, proofs/store
 
 import ./damage { Damaged }
 import ./delta
@@ -7,90 +7,6 @@ import ./family { Dependent, Family, Weighing }
 import ./records { Anchor, AnchorId, Contents, Key, Records, Row }
 import ./search
 import ./trees { Trees }
-
-// What a row reads as, or none if it isn't there or can't be read.
-pub spec fn text_at(held: Contents, key: Key) -> List<u8>? { text_in(held, try held.rows.get(key)) }
-
-pub spec fn text_in(held: Contents, row: Row) -> List<u8>? {
-  match row {
-    :whole(id) => (try held.anchors.get(id)).text
-    :difference(id, changes) => delta.spelled((try held.anchors.get(id)).text, changes)
-  }
-}
-
-// No row is stranded: each can be read, and one that's whole owns its anchor.
-spec fn is_sound(held: Contents) -> Bool {
-  every key: Key {
-    if held.rows.get(key) is some(row) {
-      text_at(held, key) is not none
-        and if row is :whole(id) { held.anchors.get(id) is some(anchor) and anchor.owner == key }
-    }
-  }
-}
-
-// No difference takes more than half the size of its row.
-spec fn is_lean(held: Contents) -> Bool {
-  every key: Key {
-    if held.rows.get(key) is some(:difference(_, changes)) {
-      text_at(held, key) is some(text) and 2 * changes.size <= text.size
-    }
-  }
-}
-
-spec fn delta_size(row: Row) -> Int {
-  if row is :difference(_, changes) { changes.size } else { 0 }
-}
-
-// The bytes that the anchors and the differences take.
-pub spec fn stored_bytes(held: Contents) -> Int {
-  held.anchors.entry_list().sum(entry => entry.value.text.size)
-    + held.rows.entry_list().sum(entry => delta_size(entry.value))
-}
-
-// The same, of just one anchor and its dependents.
-spec fn family_bytes(held: Contents, id: AnchorId) -> Int {
-  (if held.anchors.get(id) is some(anchor) { anchor.text.size } else { 0 }) + delta_bytes(held, id)
-}
-
-spec fn delta_bytes(held: Contents, id: AnchorId) -> Int {
-  held.rows.entry_list()
-    .sum(entry => if entry.value.anchor_id() == id { delta_size(entry.value) } else { 0 })
-}
-
-spec fn bytes_outside(held: Contents, id: AnchorId) -> Int {
-  stored_bytes(held) - family_bytes(held, id)
-}
-
-// The store holds the remedy that this weighing chose for the anchor.
-spec fn holds_remedy(held: Contents, id: AnchorId, weighing: Weighing) -> Bool {
-  if weighing.promoted_size <= weighing.hidden_size {
-    not held.anchors.has(id) and held.rows.get(weighing.heir) is some(:whole(_))
-  } else {
-    held.anchors.get(id) is some(anchor) and anchor.owner is none
-  }
-}
-
-// The anchor that this row owns, if other rows depend on it.
-spec fn needed_anchor(held: Contents, key: Key) -> AnchorId? {
-  if held.rows.get(key) is some(:whole(id)) and held.has_dependents(id) { id } else { none }
-}
-
-// Every row but the edited one reads as it did, and the store is as sound and as lean as it was.
-spec fn keeps_rows(before: Contents, after: Contents, edited: Key?) -> Bool {
-  is_sound(after)
-    and (every key: Key { key == edited or text_at(after, key) == text_at(before, key) })
-    and if is_lean(before) { is_lean(after) }
-}
-
-// A new store is sound and lean, so `put` and `remove` keep it so for good.
-pub proof fn an_empty_store_is_sound(held: Contents) {
-  claim if held.rows.is_empty() { is_sound(held) and is_lean(held) }
-}
-
-// The claims below are about a call that began with a sound store, and whose trees were faithful.
-spec fn is_covered(before: Records, after: Records) -> Bool {
-  is_sound(before.contents) and after.is_faithful()
-}
 
 pub fn get(edit records: Records, key: Key) -> List<u8>? {
   // A row comes from at most two stored records.
@@ -210,24 +126,6 @@ pub fn remove(edit records: Records, key: Key) -> Outcome? {
 // An anchor that a row has left, and that other rows still need.
 data Left { id: AnchorId, has_lost_owner: Bool }
 
-// The row's anchor is hidden if the row owned it, and is gone if it's hidden and has no dependents.
-spec fn has_left(before: Contents, after: Contents, row: Row, left: Left?) -> Bool {
-  id = row.anchor_id()
-  anchor = before.anchors.get(id) else return false
-  was_owner = row is :whole(_)
-  hidden = if was_owner {
-    before.with_anchor(id, Anchor { text: anchor.text, owner: none })
-  } else {
-    before
-  }
-
-  if (was_owner or anchor.owner is none) and not before.has_dependents(id) {
-    left is none and identical(after, hidden.without_anchor(id))
-  } else {
-    left == Left { id, has_lost_owner: was_owner } and identical(after, hidden)
-  }
-}
-
 // Updates the anchor of a row that was just removed. Returns none if it's no longer needed.
 fn leave_anchor(edit records: Records, row: Row) -> Left? {
   claim if records.is_faithful() { (old records).is_faithful() }
@@ -270,17 +168,6 @@ fn settle(edit records: Records, left: Left?, edited: Key) -> Outcome {
 
   count_change(edit records, id, 1)
   Outcome {}
-}
-
-// The weighing is of the family as it was stored, and only that family has changed.
-spec fn is_remedied(before: Contents, after: Contents, id: AnchorId, weighing: Weighing) -> Bool {
-  holds_remedy(after, id, weighing)
-    and weighing.hidden_size == family_bytes(before, id)
-    and stored_bytes(after)
-      == bytes_outside(before, id) + min(weighing.hidden_size, weighing.promoted_size)
-    and every key: Key {
-      before.depends(key, id) or after.rows.get(key) == before.rows.get(key)
-    }
 }
 
 // Keeps a hidden copy or promotes a dependent in its place, whichever takes fewer bytes.
@@ -357,17 +244,6 @@ fn review(edit records: Records, id: AnchorId) {
   }
 }
 
-// The family is this anchor and all its dependents, as they're stored.
-spec fn is_family_of(held: Contents, id: AnchorId, members: Family) -> Bool {
-  held.anchors.get(id) == members.anchor
-    and (every dependent in members.dependents {
-      held.rows.get(dependent.key) == Row.difference(id, dependent.delta)
-    })
-    and every key: Key {
-      members.dependents.count(dependent => dependent.key == key) == Int(held.depends(key, id))
-    }
-}
-
 fn load_family(edit records: Records, id: AnchorId) -> Family {
   claim identical(records.contents, old records.contents)
   claim if records.is_faithful() { (old records).is_faithful() }
@@ -395,55 +271,6 @@ fn load_family(edit records: Records, id: AnchorId) -> Family {
   }
 
   Family { anchor: records.anchor(id), dependents }
-}
-
-// Each of the family's rows is in the store, with the same text.
-spec fn can_move(held: Contents, to: Family) -> Bool {
-  (if to.anchor.owner is some(key) { text_at(held, key) == to.anchor.text })
-    and (every dependent in to.dependents {
-      held.rows.has(dependent.key)
-        and text_at(held, dependent.key) == delta.spelled(to.anchor.text, dependent.delta)
-    })
-}
-
-// The anchors that were there are as they were.
-spec fn keeps_anchors(before: Contents, after: Contents) -> Bool {
-  every id: AnchorId {
-    if before.anchors.has(id) { after.anchors.get(id) == before.anchors.get(id) }
-  }
-}
-
-spec fn only_moves(before: Contents, after: Contents, is_still_lean: Bool) -> Bool {
-  is_sound(after)
-    and (every key: Key { text_at(after, key) == text_at(before, key) })
-    and keeps_anchors(before, after)
-    and if is_lean(before) and is_still_lean { is_lean(after) }
-}
-
-// Of the anchor's dependents, just these families' rows have left it, and they take just their
-// size.
-spec fn have_left(before: Contents, after: Contents, from: AnchorId, groups: [Family]) -> Bool {
-  opaque
-  bytes_outside(after, from) == bytes_outside(before, from) + family.size_of_all(groups)
-    and keeps_anchors(before, after)
-    and (every key: Key {
-      if family.copies_in_all(groups, key) == 0 {
-        after.rows.get(key) == before.rows.get(key)
-      } else {
-        not after.depends(key, from)
-      }
-    })
-    and every group in groups {
-      if group.anchor.owner is some(key) { after.rows.get(key) is some(:whole(_)) }
-    }
-}
-
-// The families' rows are dependents of this anchor, and none is there twice.
-spec fn can_leave(held: Contents, from: AnchorId, groups: [Family]) -> Bool {
-  opaque
-  held.anchors.has(from) and every key: Key {
-    family.copies_in_all(groups, key) <= Int(held.depends(key, from))
-  }
 }
 
 // Stores new families for some of the dependents of the anchor `from`.

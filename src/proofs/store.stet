@@ -1,5 +1,94 @@
-// Lemmas that tie a family in memory to the records that it came from.
+// What each step of a change does to the records, and the lemmas that join the steps up.
 part of store
+
+// The row's anchor is hidden if the row owned it, and is gone if it's hidden and has no dependents.
+spec fn has_left(before: Contents, after: Contents, row: Row, left: Left?) -> Bool {
+  id = row.anchor_id()
+  anchor = before.anchors.get(id) else return false
+  was_owner = row is :whole(_)
+  hidden = if was_owner {
+    before.with_anchor(id, Anchor { text: anchor.text, owner: none })
+  } else {
+    before
+  }
+
+  if (was_owner or anchor.owner is none) and not before.has_dependents(id) {
+    left is none and identical(after, hidden.without_anchor(id))
+  } else {
+    left == Left { id, has_lost_owner: was_owner } and identical(after, hidden)
+  }
+}
+
+// The weighing is of the family as it was stored, and only that family has changed.
+spec fn is_remedied(before: Contents, after: Contents, id: AnchorId, weighing: Weighing) -> Bool {
+  holds_remedy(after, id, weighing)
+    and weighing.hidden_size == family_bytes(before, id)
+    and stored_bytes(after)
+      == bytes_outside(before, id) + min(weighing.hidden_size, weighing.promoted_size)
+    and every key: Key {
+      before.depends(key, id) or after.rows.get(key) == before.rows.get(key)
+    }
+}
+
+// The family is this anchor and all its dependents, as they're stored.
+spec fn is_family_of(held: Contents, id: AnchorId, members: Family) -> Bool {
+  held.anchors.get(id) == members.anchor
+    and (every dependent in members.dependents {
+      held.rows.get(dependent.key) == Row.difference(id, dependent.delta)
+    })
+    and every key: Key {
+      members.dependents.count(dependent => dependent.key == key) == Int(held.depends(key, id))
+    }
+}
+
+// Each of the family's rows is in the store, with the same text.
+spec fn can_move(held: Contents, to: Family) -> Bool {
+  (if to.anchor.owner is some(key) { text_at(held, key) == to.anchor.text })
+    and (every dependent in to.dependents {
+      held.rows.has(dependent.key)
+        and text_at(held, dependent.key) == delta.spelled(to.anchor.text, dependent.delta)
+    })
+}
+
+// The anchors that were there are as they were.
+spec fn keeps_anchors(before: Contents, after: Contents) -> Bool {
+  every id: AnchorId {
+    if before.anchors.has(id) { after.anchors.get(id) == before.anchors.get(id) }
+  }
+}
+
+spec fn only_moves(before: Contents, after: Contents, is_still_lean: Bool) -> Bool {
+  is_sound(after)
+    and (every key: Key { text_at(after, key) == text_at(before, key) })
+    and keeps_anchors(before, after)
+    and if is_lean(before) and is_still_lean { is_lean(after) }
+}
+
+// Of the anchor's dependents, just these families' rows have left it, and they take just their
+// size.
+spec fn have_left(before: Contents, after: Contents, from: AnchorId, groups: [Family]) -> Bool {
+  opaque
+  bytes_outside(after, from) == bytes_outside(before, from) + family.size_of_all(groups)
+    and keeps_anchors(before, after)
+    and (every key: Key {
+      if family.copies_in_all(groups, key) == 0 {
+        after.rows.get(key) == before.rows.get(key)
+      } else {
+        not after.depends(key, from)
+      }
+    })
+    and every group in groups {
+      if group.anchor.owner is some(key) { after.rows.get(key) is some(:whole(_)) }
+    }
+}
+
+// The families' rows are dependents of this anchor, and none is there twice.
+spec fn can_leave(held: Contents, from: AnchorId, groups: [Family]) -> Bool {
+  opaque
+  held.anchors.has(from) and every key: Key {
+    family.copies_in_all(groups, key) <= Int(held.depends(key, from))
+  }
+}
 
 proof fn a_loaded_family_is_sound(held: Contents, id: AnchorId, members: Family) {
   require is_sound(held), is_family_of(held, id, members)
