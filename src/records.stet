@@ -75,6 +75,17 @@ pub spec fn Contents.without_anchor(self, id: AnchorId) -> Contents {
   Contents { rows: @rows, anchors: @anchors.without(id) }
 }
 
+// The list has each of the map's entries once, and nothing else.
+pub spec fn is_list_of<K: Key, V: Equal>(map: SpecMap<K, V>, pairs: [(K, V)]) -> Bool {
+  (every pair in pairs { map.get(pair.0) == pair.1 })
+    and (every key, _ in map {
+      any pair in pairs { pair.0 == key }
+    })
+    and every j in 0..pairs.size {
+      every i in 0..j { pairs[i].0 != pairs[j].0 }
+    }
+}
+
 pub type Records {
   tables: Tables,
   pub readonly contents: ProofOnly<Contents>,
@@ -188,6 +199,9 @@ pub fn Records.replace_row(edit self, key: Key, row: Row) {
 
 // In the order of their keys.
 pub fn Records.all_rows(edit self) -> List<(Key, Row)> {
+  claim identical(@contents, old @contents)
+  claim if succeeds and @is_faithful() { is_list_of(@contents.rows, result) }
+
   @tables.scan(:rows, "").map(entry => {
     key = parse_key(entry.key) else fail unreadable(:rows)
     (key, decode<Row>(:rows, entry.value))
@@ -202,6 +216,9 @@ pub fn Records.anchor(edit self, id: AnchorId) -> Anchor {
 }
 
 pub fn Records.all_anchors(edit self) -> List<(AnchorId, Anchor)> {
+  claim identical(@contents, old @contents)
+  claim if succeeds and @is_faithful() { is_list_of(@contents.anchors, result) }
+
   @tables.scan(:anchors, "").map(entry => {
     id = parse_id_key(entry.key) else fail unreadable(:anchors)
     (id, decode<Anchor>(:anchors, entry.value))

@@ -1,5 +1,7 @@
 // How the rows are stored, and what that saves.
-import ./records { Records }
+part proofs/report
+
+import ./records { Anchor, AnchorId, Contents, Key, Records, Row, is_list_of }
 import ./store
 
 pub data Report {
@@ -12,15 +14,49 @@ pub data Report {
   free_bytes: Int,        // in pages that are waiting to be used again
 }
 
+spec fn text_size(held: Contents, row: Row) -> Int {
+  if store.text_in(held, row) is some(text) { text.size } else { 0 }
+}
+
+// Every number but the file's two is true of these records.
+spec fn is_true_of(report: Report, held: Contents) -> Bool {
+  rows = held.rows.entry_list()
+  report.whole_rows == rows.sum(entry => Int(entry.value is :whole(_)))
+    and report.differences == rows.sum(entry => Int(entry.value is not :whole(_)))
+    and report.hidden_copies
+      == held.anchors.entry_list().sum(entry => Int(entry.value.owner is none))
+    and report.row_bytes == rows.sum(entry => text_size(held, entry.value))
+    and report.stored_bytes == store.stored_bytes(held)
+}
+
 pub fn measure(edit records: Records) -> Report {
+  spec held = old records.contents
+  claim if succeeds and records.is_faithful() { is_true_of(result, held) }
+
   (file_bytes, free_bytes) = records.file_usage()
   var report = Report { file_bytes, free_bytes }
-  for (_, anchor) in records.all_anchors() {
+  anchors = records.all_anchors()
+  for at, (_, anchor) in anchors {
+    invariant report.stored_bytes == anchors[..at].sum(pair => pair.1.text.size)
+    invariant report.hidden_copies == anchors[..at].sum(pair => Int(pair.1.owner is none))
+
     report.stored_bytes += anchor.text.size
     if anchor.owner is none { report.hidden_copies += 1 }
   }
 
-  for (_, row) in records.all_rows() {
+  rows = records.all_rows()
+  for at, (_, row) in rows {
+    invariant identical(records.contents, held)
+    invariant report.whole_rows == rows[..at].sum(pair => Int(pair.1 is :whole(_)))
+    invariant report.differences == rows[..at].sum(pair => Int(pair.1 is not :whole(_)))
+    invariant report.stored_bytes
+      == anchors.sum(pair => pair.1.text.size) + rows[..at].sum(pair => store.delta_size(pair.1))
+    invariant if records.is_faithful() {
+      is_list_of(held.rows, rows)
+        and is_list_of(held.anchors, anchors)
+        and report.row_bytes == rows[..at].sum(pair => text_size(held, pair.1))
+    }
+
     report.row_bytes += store.text_of(edit records, row).size
     match row {
       :whole(_) => report.whole_rows += 1
@@ -29,6 +65,15 @@ pub fn measure(edit records: Records) -> Report {
         report.stored_bytes += changes.size
       }
     }
+  }
+
+  proof if records.is_faithful() {
+    sum_of_anchors(held, anchors, anchor => anchor.text.size)
+    sum_of_anchors(held, anchors, anchor => Int(anchor.owner is none))
+    sum_of_rows(held, rows, row => Int(row is :whole(_)))
+    sum_of_rows(held, rows, row => Int(row is not :whole(_)))
+    sum_of_rows(held, rows, row => store.delta_size(row))
+    sum_of_rows(held, rows, row => text_size(held, row))
   }
 
   report

@@ -30,7 +30,7 @@ spec fn is_lean(held: Contents) -> Bool {
   }
 }
 
-spec fn delta_size(row: Row) -> Int {
+pub spec fn delta_size(row: Row) -> Int {
   if row is :difference(_, changes) { changes.size } else { 0 }
 }
 
