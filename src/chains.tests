@@ -1,3 +1,4 @@
+import io
 import system { FakeDisk }
 
 with Fs, Disk, FileInfo, FileControl = FakeDisk.new()
@@ -126,4 +127,45 @@ test "a store from before there were ledgers is read, and gets one at its next c
   start = each(0, 1) * page_file.page_size
   for at in start..start + page_file.page_size { Fs.files["store/pages"][at] = earlier[at] }
   expect saved_string() fails Damaged { .. }
+}
+
+fn save_strings(first: Str, second: Str) {
+  var chains = open("store", :writable)
+  chains.write(1, first)
+  chains.write(2, second)
+  chains.commit()
+}
+
+fn strings_seen(access: Access) -> Text {
+  chains = open("store", access)
+  "{chains.read(1).utf8_lossy()} {chains.read(2).utf8_lossy()}"
+}
+
+test "a journal that's copied with another commit's pages never mixes the two" {
+  create("store", ["a".bytes, "x".bytes])
+  var copies: List<List<u8>> = [Fs.files["store/pages"]]
+  save_strings("a", "y")
+  copies.push(Fs.files["store/pages"])
+
+  // This change has room for its journal, but not for its new pages.
+  Fs.free_bytes = 5 * page_file.page_size
+  expect save_strings("b".repeat(9 * page_room), "y") fails io.Error { reason: :full, .. }
+  journal = copy Fs.files["store/journal"]
+  Fs.free_bytes = 1_000_000
+  for second in ["y", "z"] {
+    save_strings("b", second)
+    copies.push(Fs.files["store/pages"])
+  }
+
+  commit = each(0..4)
+  Fs.files["store/pages"] = copies[commit]
+  Fs.files["store/journal"] = journal
+  access = each(Access.all)
+  if commit is 1 | 2 {
+    expect strings_seen(access) == "a y"
+  } else {
+    expect strings_seen(access) fails Damaged {
+      problem: "page 2 and the ledger are from different commits",
+    }
+  }
 }
