@@ -204,7 +204,6 @@ fn write_pages(file: io.File, pages: Map<Size, List<u8>>) {
     file.write_at(number * page_size, pages[number])
   }
 
-  prove every number, _ in pages { numbers.has(number) }
   file.sync()
 }
 

@@ -118,7 +118,7 @@ pub fn Records.file_usage(self) -> (Int, Int) { @tables.file_usage() }
 
 // The number of bytes, and then the bytes. Such keys sort as their ids do, and none starts another.
 fn id_key(id: AnchorId) -> List<u8> {
-  claim result == id_bytes(id) by { unfold id_bytes(id) }
+  claim result == id_bytes(id)
 
   size = id.bit_width().ceil_div(8)
   concat([[u8(size)], u64(id).be_bytes()[8 - size..]])
@@ -134,7 +134,7 @@ fn parse_id_key(key: [u8]) -> AnchorId? {
 }
 
 fn dependent_key(id: AnchorId, key: Key) -> List<u8> {
-  claim result == listing(id, key) by { unfold listing(id, key) }
+  claim result == listing(id, key)
 
   id_key(id) + key.bytes
 }
@@ -240,11 +240,7 @@ pub fn Records.add_anchor(edit self, anchor: Anchor) -> AnchorId {
   @contents = proof_only(@contents.with_anchor(id, anchor))
   @tables.put(:counters, next_id_key, bytes.encode(following))
   @tables.put(:anchors, id_key(id), bytes.encode(anchor))
-  for sample in samples.of_anchor(anchor.text) {
-    invariant if @tables.is_faithful { encodes(@tables, @contents, @unused_id) }
-
-    @tables.put(:samples, sample_key(sample, id), [])
-  }
+  for sample in samples.of_anchor(anchor.text) { @tables.put(:samples, sample_key(sample, id), []) }
 
   id
 }
@@ -282,8 +278,6 @@ pub fn Records.remove_anchor_if_unused(edit self, id: AnchorId) -> Bool {
 
   if @has_dependents(id) { return false }
   for sample in samples.of_anchor(@anchor(id).text) {
-    invariant if @tables.is_faithful { encodes(@tables, @contents, @unused_id) }
-
     @tables.remove(:samples, sample_key(sample, id))
   }
 

@@ -136,11 +136,6 @@ fn leave_anchor(edit records: Records, row: Row) -> Left? {
   id = row.anchor_id()
   has_lost_owner = row is :whole(_)
   if has_lost_owner { records.hide_anchor(id) }
-  prove if records.is_faithful() {
-    every key: Key {
-      records.contents.depends(key, id) == (old records.contents).depends(key, id)
-    }
-  }
 
   if records.anchor(id).owner is none and records.remove_anchor_if_unused(id) { return none }
   Left { id, has_lost_owner }
@@ -287,13 +282,7 @@ fn move_families(edit records: Records, from: ProofOnly<AnchorId>, groups: [Fami
     have_left(before, records.contents, from, groups)
   }
 
-  proof none_has_left(before, from, groups[..0])
   for at, group in groups {
-    invariant if records.is_faithful() { (old records).is_faithful() }
-    invariant if records.is_faithful() and is_ready {
-      only_moves(before, records.contents, are_lean)
-    }
-
     invariant if records.is_faithful() and can_leave(before, from, groups) {
       have_left(before, records.contents, from, groups[..at])
     }
@@ -322,7 +311,6 @@ fn move_rows(edit records: Records, from: ProofOnly<AnchorId>, to: Family) {
   if to.anchor.owner is some(key) { records.replace_row(key, :whole(id)) }
   proof the_owner_leaves(before, from, to, id)
   for at, dependent in to.dependents {
-    invariant if records.is_faithful() { (old records).is_faithful() }
     invariant if records.is_faithful() and is_ready {
       only_moves(before, records.contents, family.is_lean(to))
         and records.contents.anchors.get(id) == to.anchor

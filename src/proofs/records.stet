@@ -75,17 +75,10 @@ proof fn ids_differ(a: AnchorId, b: AnchorId) {
 proof fn listings_differ(a: AnchorId, first: Key, b: AnchorId, second: Key) {
   about listing(a, first), listing(b, second)
   claim if listing(a, first) == listing(b, second) { a == b and first == second }
-
-  unfold listing(a, first)
-  unfold listing(b, second)
-  ids_are_told_apart(a, b, second.bytes)
 }
 
 proof fn listing_starts_with_id(id: AnchorId, other: AnchorId, key: Key) {
   about id_bytes(id), listing(other, key)
   claim id_bytes(id).is_prefix_of(listing(other, key)) == (id == other)
   claim if id == other { listing(other, key)[id_bytes(id).size..] == key.bytes }
-
-  unfold listing(other, key)
-  ids_are_told_apart(id, other, key.bytes)
 }

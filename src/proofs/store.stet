@@ -107,12 +107,6 @@ proof fn a_family_can_move(held: Contents, group: Family) {
   }
 
   claim can_move(held, group)
-
-  if group.anchor.owner is some(key) { prove family.has_row(group, key, group.anchor.text) }
-  prove every dependent in group.dependents {
-    delta.spelled(group.anchor.text, dependent.delta) is some(text)
-      and family.has_row(group, dependent.key, text)
-  }
 }
 
 proof fn families_can_move(held: Contents, id: AnchorId, members: Family, groups: [Family]) {
@@ -124,10 +118,7 @@ proof fn families_can_move(held: Contents, id: AnchorId, members: Family, groups
     }
   }
 
-  claim every group in groups { can_move(held, group) } by {
-    a_loaded_family_is_sound(held, id, members)
-    a_family_can_move(held, group)
-  }
+  claim every group in groups { can_move(held, group) } by { a_family_can_move(held, group) }
 }
 
 // A sum over a map can be taken over a list, if that has each of the keys that count just once.
@@ -275,28 +266,13 @@ proof fn a_dependent_leaves(
       and is_leaving(before, now.without_row(key).with_row(key, row), from, to, at + 1)
   }
 
-  if applies {
-    unfold can_leave(before, from, [to])
-    unfold is_leaving(before, now, from, to, at)
-    prove family.copies_in_all([to], key) == family.copies(to, key)
-    prove to.dependents.count(each => each.key == key)
-      >= to.dependents[..at].count(each => each.key == key) + 1
-    a_row_leaves(now, from, key, row)
-  }
+  if applies { a_row_leaves(now, from, key, row) }
 }
 
 proof fn a_family_has_left(before: Contents, after: Contents, from: AnchorId, to: Family) {
   claim if is_leaving(before, after, from, to, to.dependents.size) {
     have_left(before, after, from, [to])
   }
-
-  unfold is_leaving(before, after, from, to, to.dependents.size)
-  unfold have_left(before, after, from, [to])
-}
-
-proof fn none_has_left(held: Contents, from: AnchorId, groups: [Family]) {
-  require groups.size == 0
-  claim have_left(held, held, from, groups)
 }
 
 proof fn one_more_family_leaves(
@@ -315,19 +291,12 @@ proof fn one_more_family_leaves(
     have_left(before, after, from, groups[..at + 1])
   }
 
-  unfold can_leave(before, from, groups)
-  unfold have_left(before, so_far, from, groups[..at])
-  unfold have_left(so_far, after, from, [groups[at]])
   prove every key: Key {
     family.copies_in_all(groups[..at + 1], key)
         == family.copies_in_all(groups[..at], key) + family.copies_in_all([groups[at]], key)
       and family.copies_in_all(groups[..at + 1], key) <= family.copies_in_all(groups, key)
       and family.copies_in_all(groups[..at], key) >= 0
       and family.copies_in_all([groups[at]], key) >= 0
-  }
-
-  prove every group in groups[..at] {
-    if group.anchor.owner is some(key) { family.copies_in_all(groups[..at], key) >= 1 }
   }
 }
 
@@ -424,6 +393,5 @@ proof fn a_row_is_put_in(
   if left is some(Left { id, .. }) {
     a_row_is_added(before, key, row, id)
     an_anchor_is_set(before, row.anchor_id(), Anchor { text, owner: key })
-    a_row_is_added(before.with_anchor(row.anchor_id(), Anchor { text, owner: key }), key, row, id)
   }
 }
