@@ -201,6 +201,14 @@ pub fn Family.remedied(self, edited: Key?) -> (List<Family>, Weighing) {
       }
   }
 
+  // The promotion's size is true even if it wasn't chosen.
+  claim if succeeds {
+    any at, dependent in @dependents {
+      dependent.key == result.1.heir
+        and if @promoted(at) returns families { size_of_all(families) == result.1.promoted_size }
+    }
+  }
+
   // A promotion leaves no difference that's over half the size of its row.
   claim if succeeds and result.1.promotes() {
     every family in result.0 { is_readable(family) and is_lean(family) }
@@ -214,10 +222,14 @@ pub fn Family.remedied(self, edited: Key?) -> (List<Family>, Weighing) {
   }
 
   var best: List<Family>? = none
+  spec var chosen: Size = 0
   heirs = @heirs(edited)
   for tried, heir in heirs {
     invariant if best is some(so_far) {
       so_far.size > 0
+        and chosen < @dependents.size
+        and so_far[0].anchor.owner == @dependents[chosen].key
+        and size_of_all(@promoted(chosen)) == size_of_all(so_far)
         and (every key: Key { copies_in_all(so_far, key) == copies(self, key) })
         and so_far[0].anchor.owner != edited
         and (every family in so_far { is_readable(family) and is_lean(family) })
@@ -232,6 +244,7 @@ pub fn Family.remedied(self, edited: Key?) -> (List<Family>, Weighing) {
     promoted = @promoted(heir)
     if best is not some(so_far) or stored_size_of(promoted) < stored_size_of(so_far) {
       best = promoted
+      spec chosen = heir
     }
   }
 

@@ -84,3 +84,8 @@ pub proof fn an_empty_store_is_sound(held: Contents) {
 spec fn is_covered(before: Records, after: Records) -> Bool {
   is_sound(before.contents) and after.is_faithful()
 }
+
+// The weighing is one that `remedy` made, and so its claims hold of both sizes.
+spec fn is_weighed(weighing: Weighing) -> Bool {
+  any remedy(_, _, _) returned made { made == weighing }
+}

@@ -65,6 +65,8 @@ pub fn put(edit records: Records, key: Key, text: [u8]) -> Outcome {
     }
   }
 
+  claim if succeeds and result.weighing is some(weighing) { is_weighed(weighing) }
+
   if get(edit records, key) == text { return Outcome {} }
   left = if records.remove_row(key) is some(row) { leave_anchor(edit records, row) } else { none }
   spec vacated = records.contents
@@ -113,6 +115,8 @@ pub fn remove(edit records: Records, key: Key) -> Outcome? {
       outcome.weighing is none
     }
   }
+
+  claim if succeeds and result?.weighing is some(weighing) { is_weighed(weighing) }
 
   row = try records.remove_row(key)
   left = leave_anchor(edit records, row)
