@@ -218,6 +218,12 @@ fn PageFile.committed_page(self, number: Size) -> List<u8> {
 
 // Returns a page's body, padded with zeros.
 pub fn PageFile.read(self, number: Size) -> List<u8> {
+  claim if succeeds
+      and not @changed.has(number)
+      and @committed.originals.get(number) is some(original) {
+    result.is_prefix_of(original) and result.size == body_size
+  }
+
   if number >= @page_count { fail Damaged { problem: "page {number} is missing" } }
   if @changed.get(number) is some(page) { return page[..body_size] }
 
