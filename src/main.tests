@@ -1,6 +1,6 @@
 // These tests run the real main on a simulated machine.
 import server/scenarios {
-  CommandResult, check_all_or_nothing, check_concurrent, read_file_bytes, run_command,
+  CommandResult, check_all_or_nothing, check_concurrent, main_host, read_file_bytes, run_command,
   start_command, write_file,
 }
 import ./catalog
@@ -307,6 +307,27 @@ test "a copy made during changes has one commit's rows, or is damaged" (
     exported = run_command("s export")
     expect commits.any(commit => exported == CommandResult { stdout: commit.rows })
       or (not is_whole and exported.exit_code == 3 and exported.stdout == "")
+  })
+}
+
+// Leaves a journal in the store, by a change that has room for that but not for its new pages.
+fn interrupt_a_change() {
+  main_host().edit_disk((edit disk) => disk.free_bytes = 60_000)
+  expect run_command("s put huge", catalog.prose(20, 100_000)).exit_code == 4
+  main_host().edit_disk((edit disk) => disk.free_bytes = 1_000_000)
+  expect read_file_bytes("s/journal") is not none
+}
+
+test "pages that are put back beside a later journal aren't ruined by it" with scenarios {
+  with_store(() => {
+    _ = output_of("put long", catalog.prose(8, 5000))
+    backup = read_file_bytes("s/pages") else panic("init makes it")
+    _ = output_of("put long", catalog.prose(9, 5000))
+    interrupt_a_change()
+    write_file("s/pages", backup)
+
+    expect run_command("s put a one").exit_code == 3
+    expect read_file_bytes("s/pages") == backup
   })
 }
 
