@@ -331,6 +331,34 @@ test "pages that are put back beside a later journal aren't ruined by it" with s
   })
 }
 
+table Change | arguments: Str {
+  add        | "s put a one"
+  replace    | "s put spoke1 two"
+  remove     | "s remove long"
+  nothing    | "s import"
+}
+
+test "a journal is either undone into a sound store, or left with its pages as they were"
+    with scenarios {
+  (journal_from, pages_from, made) = (each(0..3), each(0..3), each(Change.all))
+  with_store(() => {
+    commits = history()
+    write_file("s/pages", commits[journal_from].pages.join([]))
+    interrupt_a_change()
+    write_file("s/pages", commits[pages_from].pages.join([]))
+    files = (read_file_bytes("s/pages"), read_file_bytes("s/journal"))
+
+    is_sound = run_command("s check").exit_code == 0
+    expect is_sound or journal_from != pages_from
+    expect run_command(made.arguments).exit_code == if is_sound { 0 } else { 3 }
+    if is_sound {
+      expect output_of("check") == "ok\n" and read_file_bytes("s/journal") is none
+    } else {
+      expect (read_file_bytes("s/pages"), read_file_bytes("s/journal")) == files
+    }
+  })
+}
+
 table Concurrent | arguments: Str {
   add            | "s put b two"
   replace        | "s put a three"
