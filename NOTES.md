@@ -37,6 +37,8 @@
   blank line is an error. The last line needs no line feed, and a leading byte-order mark is dropped.
 - A copy of the folder that's made during a change has one commit's rows, or is reported as damaged.
   A whole earlier copy that's put back is a sound store, and nothing shows that it's old.
+- A journal is only undone if every page is then sound and from one commit. Otherwise the store is
+  reported as damaged, and both files are left as they are.
 - A store from before there were ledgers gets one at its next change, and older builds then refuse
   it. Until then each command reads all of it, and a page from an earlier commit can go unnoticed.
 - The file never shrinks. Freed pages are wiped and used again.

@@ -48,16 +48,26 @@ pub fn create(folder: Path, strings: [List<u8>]) {
   page_file.create(folder, [header_body(listed, no_page)] + links + listed.bodies())
 }
 
-pub fn open(folder: Path, access: Access) -> Chains {
-  pages = page_file.open(folder, access)
+fn read_header(pages: PageFile) -> Header {
   body = pages.read(0)
-  var at = magic.size
-  header = bytes.try_decode_at<Header>(body, edit at)
   if not body.starts_with(magic) { fail Damaged { problem: "the file isn't in this format" } }
-  Header { page_count, first_free, ledger_seal } = header
+  var at = magic.size
+  bytes.try_decode_at<Header>(body, edit at)
     else fail Damaged { problem: "the header can't be read" }
-  listed = ledger.load(pages, page_count, ledger_seal)
-  Chains { pages, ledger: listed, first_free }
+}
+
+// Fails unless every page is sound, and is from the same commit as the header.
+fn check_one_commit(pages: PageFile) {
+  header = read_header(pages)
+  listed = ledger.load(pages, header.page_count, header.ledger_seal)
+  for number in 1..listed.page_count() { _ = listed.read(pages, number) }
+}
+
+pub fn open(folder: Path, access: Access) -> Chains {
+  pages = page_file.open(folder, access, check_one_commit)
+  header = read_header(pages)
+  listed = ledger.load(pages, header.page_count, header.ledger_seal)
+  Chains { pages, ledger: listed, first_free: header.first_free }
 }
 
 pub fn Chains.commit(take self) {
@@ -72,11 +82,7 @@ pub fn Chains.page_count(self) -> Size { @ledger.page_count() }
 pub fn Chains.file_size(self) -> Int { @pages.page_count * page_file.page_size }
 
 fn Chains.link(self, number: Size) -> Link {
-  body = @pages.read(number)
-  if not @ledger.lists(number, body) {
-    fail Damaged { problem: "page {number} and the ledger are from different commits" }
-  }
-
+  body = @ledger.read(@pages, number)
   parse_link(body) else fail Damaged { problem: "page {number} isn't in a chain" }
 }
 

@@ -33,8 +33,14 @@ pub fn Ledger.note(edit self, number: Size, body: [u8]) {
   @entries.store_le32((number - 1) * entry_size, checksum(body))
 }
 
-pub fn Ledger.lists(self, number: Size, body: [u8]) -> Bool {
-  @entries.le32((number - 1) * entry_size) == checksum(body)
+// Returns a page's body, if it's the one that's listed here.
+pub fn Ledger.read(self, pages: PageFile, number: Size) -> List<u8> {
+  body = pages.read(number)
+  if @entries.le32((number - 1) * entry_size) != checksum(body) {
+    fail Damaged { problem: "page {number} and the ledger are from different commits" }
+  }
+
+  body
 }
 
 // Reads the ledger of a file whose header has this page count and this seal. A store from before

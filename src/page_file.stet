@@ -123,7 +123,14 @@ pub fn create(folder: Path, bodies: [List<u8>]) {
 }
 
 // Waits for its turn. Readers share the store, and a writer has it alone.
-pub fn open(folder: Path, access: Access) -> PageFile {
+//
+// A journal may be left beside pages that it wasn't made for, such as a restored backup's, and
+// would ruin them. So `check_undone` is first shown the file as it would be, and can fail.
+pub fn open(
+  folder: Path,
+  access: Access,
+  check_undone: fn(PageFile) fails Damaged | io.Error,
+) -> PageFile {
   // A journal that's there is never ignored: a reader uses its pages, and a writer puts them back.
   claim if succeeds {
     result.folder == folder and any read_journal(from) returned found {
@@ -145,17 +152,18 @@ pub fn open(folder: Path, access: Access) -> PageFile {
   lock = io.lock("{folder}/", shared: access is :read_only)
   file = if access is :read_only { io.open("{folder}/pages") } else { open_to_write(folder) }
   size = file.size()
-  var committed = Journal { page_count: size / page_size }
-  if read_journal(folder) is some(journal) {
-    if journal.page_count > size / page_size { fail Damaged { problem: "the file is cut short" } }
-    committed.page_count = journal.page_count
-    match access {
-      :read_only => committed.originals = journal.originals
-      :writable => roll_back(folder, file, journal)
-    }
+  found = read_journal(folder)
+  committed = found else Journal { page_count: size / page_size }
+  if committed.page_count > size / page_size { fail Damaged { problem: "the file is cut short" } }
+
+  var pages = PageFile { folder, lock, file, page_count: committed.page_count, committed }
+  if found is some(journal) and access is :writable {
+    check_undone(pages)
+    roll_back(folder, pages.file, journal)
+    pages.committed.originals.clear()
   }
 
-  PageFile { folder, lock, file, page_count: committed.page_count, committed }
+  pages
 }
 
 fn open_to_write(folder: Path) -> io.File {

@@ -5,21 +5,25 @@ with Fs, Disk, FileInfo, FileControl = FakeDisk.new()
 
 fn create_store() { create("store", ["a".bytes, "b".bytes]) }
 
+fn open_store(access: Access) -> PageFile {
+  open("store", access, _ => {})
+}
+
 // The first byte of each page.
 fn initials(access: Access) -> Text {
-  pages = open("store", access)
+  pages = open_store(access)
   List.filled_by(pages.page_count, number => pages.read(number)[0]).utf8_lossy()
 }
 
 fn change_store() {
-  var pages = open("store", :writable)
+  var pages = open_store(:writable)
   for number, body in ["A", "B", "C"] { pages.write(number, body) }
   pages.commit()
 }
 
 test "a change is seen at once by its writer, and by others after its commit" {
   create_store()
-  var pages = open("store", :writable)
+  var pages = open_store(:writable)
   pages.write(1, "x")
   expect pages.read(1).starts_with("x\0")
   _ = take pages
