@@ -19,3 +19,8 @@ test "a bad line is named" {
   expect parse("a\tx\n\u{feff}b\ty") fails BadLine { number: 2, problem: :bad_key }
   expect parse("\ta\t!") fails BadLine { number: 1, problem: :bad_base64 }
 }
+
+test "a line whose key was left blank isn't taken for base64" {
+  expect parse("a\tRuby\tJapan\n\tNude\tNorway\n") fails BadLine { number: 2, .. }
+  expect parse("\tRuby\tPeru") fails BadLine { number: 1, .. }
+}
