@@ -24,3 +24,13 @@ test "a line whose key was left blank isn't taken for base64" {
   expect parse("a\tRuby\tJapan\n\tNude\tNorway\n") fails BadLine { number: 2, .. }
   expect parse("\tRuby\tPeru") fails BadLine { number: 1, .. }
 }
+
+const cells = ["", "Ruby", "Norway", "Cocoa", "Cocoa\r", "anti-age", "12", "MQoy", "Cg==", "Cg"]
+
+test "a line is only accepted if it's just what its row would be written as" {
+  line = "{each(cells)}\t{each(cells)}\t{each(cells)}\n"
+  rows = parse(line) catch _ { return }
+  var out = List<u8>()
+  for row in rows { write(edit out, row.key, row.text) }
+  expect out == line.bytes
+}
