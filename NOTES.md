@@ -35,6 +35,8 @@
 - Putting the text that a row already has changes nothing.
 - In an import, a later line for the same key wins, a carriage return is part of its row, and a
   blank line is an error. The last line needs no line feed, and a leading byte-order mark is dropped.
+- An import takes a line that starts with a tab only if it's just what `export` would write: padded
+  base64, of a row that has a line feed.
 - A copy of the folder that's made during a change has one commit's rows, or is reported as damaged.
   A whole earlier copy that's put back is a sound store, and nothing shows that it's old.
 - A journal is only undone if every page is then sound and from one commit. Otherwise the store is

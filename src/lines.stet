@@ -12,7 +12,7 @@ pub data Line { key: Key, text: List<u8> }
 pub table Problem | message: Str {
   no_tab          | "expected a key, a tab and a row"
   bad_key         | records.key_rule
-  bad_base64      | "a line that starts with a tab needs its row in base64"
+  bad_base64      | "the key is blank, or the row isn't base64 with a line feed in it"
 }
 
 pub data BadLine { number: Size, problem: Problem }
@@ -32,7 +32,13 @@ fn parse_line(line: [u8]) -> Line {
   (name, some(row)) = line[Int(is_base64)..].cut('\t') else fail Problem.no_tab
   key = records.parse_key(name) else fail Problem.bad_key
   if not is_base64 { return Line { key, text: row } }
-  Line { key, text: codec.from_base64(row) else fail Problem.bad_base64 }
+
+  // A line whose first cell is blank starts with a tab too, and many a word passes for base64. So
+  // this form is only accepted just as `write` gives it.
+  text = codec.from_base64_exact(row, codec.Base64Options { url: false, padded: true })
+    else fail Problem.bad_base64
+  if not text.has('\n') { fail Problem.bad_base64 }
+  Line { key, text }
 }
 
 // Spreadsheets start their files with a byte-order mark, which is dropped.
