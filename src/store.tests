@@ -331,3 +331,34 @@ test "the same holds of a family of over 32" (seed: u8) {
 
   expect expect_to_agree_with_map(steps, slot_count) > 32
 }
+
+// Stores a thousand rows, and then edits or removes the first 900 in order. Returns how many of
+// those changes weighed the remedies, each of which re-encodes the whole family many times.
+fn weighings_in_sweep(row: fn(Size) -> Text, edited: fn(Str) -> Text?) -> Size {
+  var records = new_store(), weighings = 0
+  for n in 0..1000 { put_text(edit records, "{n.zero_pad(7)}", row(n)) }
+  for n in 0..900 {
+    key: Key = "{n.zero_pad(7)}"
+    outcome = if edited(row(n)) is some(text) {
+      put(edit records, key, text)
+    } else {
+      remove(edit records, key) else panic("{key} was put there")
+    }
+
+    if outcome.weighing is not none { weighings += 1 }
+  }
+
+  weighings
+}
+
+// Heirs that had nothing to do with the order would need two or three.
+const max_weighings_in_sweep = 10
+
+test "editing numbered rows in order doesn't promote one after another" {
+  wording = catalog.prose(1, 200)
+  weighings = weighings_in_sweep(
+    n => "{wording}; sku={n.zero_pad(7)}",
+    text => text[..100] + "NEWFORMULA" + text[110..],
+  )
+  expect weighings <= max_weighings_in_sweep
+}
