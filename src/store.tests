@@ -362,3 +362,23 @@ test "editing numbered rows in order doesn't promote one after another" {
   )
   expect weighings <= max_weighings_in_sweep
 }
+
+type Sweep = reword | append | rewrite | remove
+
+test "no sweep in order keeps meeting the anchor, wherever the rows have their numbers" {
+  wording = catalog.prose(1, 120)
+  (at, radix, sweep) = (each(0, 90, 120), each(2, 10, 32), each(Sweep.all))
+  weighings = weighings_in_sweep(
+    n => "{wording[..at]}sku={n.to_radix(radix, 10)}{wording[at..]}",
+    text => match sweep {
+      :reword => text[..40] + "NEWFORMULA" + text[50..]
+      :append => "{text}; recalled"
+      :rewrite => text
+        .replace(wording[..60], catalog.prose(2, 60))
+        .replace(wording[90..], catalog.prose(3, 30))
+      :remove => none
+    },
+  )
+
+  expect weighings <= max_weighings_in_sweep
+}
