@@ -3,8 +3,8 @@
 ## Open questions about the spec
 - **Which row may be promoted?** The spec doesn't say, and trying every dependent takes time that
   grows with the square of their number. An anchor with up to 32 dependents has all of them tried.
-  A larger one has 32 tried: the one nearest to the anchor, and a scattering of the rest. The
-  cheapest of those is weighed against the hidden copy. The row being edited is never the one.
+  A larger one has a scattering of 32 tried, and the cheapest is weighed against the hidden copy. If
+  that loses, the row nearest to the anchor is tried too. The row being edited is never the one.
 - **Which bytes does a remedy take?** Those that the report calls stored: the anchor's text and its
   dependents' differences. Keys, indexes and spare room in pages don't count. A tie promotes.
 - **Must a promotion re-encode every other row as a difference?** Not one that would then take over

@@ -150,13 +150,15 @@ fn Family.promoted(self, heir: Size) -> List<Family> {
   loners
 }
 
-// Returns the dependents that are tried for promotion. If there are too many, they're the one
-// nearest to the anchor and a scattering of the rest. The first few by key wouldn't do: removing
-// rows in order would then remove each heir next, and re-encode the family every time.
+// Returns the dependents that are tried for promotion. If there are too many, they're a scattering
+// of them, and last the one nearest to the anchor. Neither the first few by key nor the nearest may
+// be favored: numbered rows are nearest to their neighbors, so editing them in order would edit
+// each heir next, and re-encode the family every time.
 fn Family.heirs(self, edited: Key?) -> List<Size> {
   claim every at in result { at < @dependents.size and @dependents[at].key != edited }
   claim if @dependents.size <= 32 {
-    every at, dependent in @dependents { dependent.key == edited or result.has(at) }
+    result.size <= 32
+      and every at, dependent in @dependents { dependent.key == edited or result.has(at) }
   }
 
   others =
@@ -165,8 +167,8 @@ fn Family.heirs(self, edited: Key?) -> List<Size> {
 
   scattered = others.sorted_by(at => xxh.xxh64(@dependents[at].key))
   nearest = scattered.min_by(at => @dependents[at].delta.size) else panic("there are many")
-  var heirs: List<Size> = [nearest]
-  heirs.extend(scattered.filter(at => at != nearest).first_items(max_heirs - 1))
+  var heirs = copy scattered.first_items(max_heirs)
+  heirs.push_unique(nearest)
   heirs
 }
 
@@ -239,6 +241,11 @@ pub fn Family.remedied(self, edited: Key?) -> (List<Family>, Weighing) {
         }
     } else {
       tried == 0
+    }
+
+    // The nearest row is only tried if the hidden copy would win without it.
+    if tried == max_heirs and best is some(so_far) and stored_size_of(so_far) <= @stored_size() {
+      break
     }
 
     promoted = @promoted(heir)
