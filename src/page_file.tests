@@ -1,5 +1,6 @@
 import io
 import system { FakeDisk }
+import tasks
 
 with Fs, Disk, FileInfo, FileControl = FakeDisk.new()
 
@@ -91,4 +92,29 @@ test "a journal that's for a longer file isn't rolled back" {
   create_store()
   io.save("store/journal", encode_journal(Journal { page_count: 3 }))
   expect initials(:writable) fails Damaged { problem: "the file is cut short" }
+}
+
+// A command that starts after `delay`, and keeps the store open for `length`.
+data Visit { access: Access, delay: Duration, length: Duration }
+
+// Makes the visits at the same time, and returns when each of them got its turn.
+fn turns(visits: [Visit]) -> List<Duration> {
+  create_store()
+  start = Clock.monotonic()
+  tasks.map(visits, visit => {
+    _ = tasks.sleep(visit.delay)
+    _pages = open_store(visit.access)
+    turn = Clock.monotonic() - start
+    _ = tasks.sleep(visit.length)
+    turn
+  })
+}
+
+test "a reader that comes after a waiting writer doesn't go ahead of it" {
+  [_, writer, later_reader] = turns([
+    Visit { access: :read_only, delay: 0s, length: 1s },
+    Visit { access: :writable, delay: 100ms, length: 0s },
+    Visit { access: :read_only, delay: 200ms, length: 1s },
+  ]) else panic("there are three visits")
+  expect writer <= later_reader
 }
