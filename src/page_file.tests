@@ -118,3 +118,30 @@ test "a reader that comes after a waiting writer doesn't go ahead of it" {
   ]) else panic("there are three visits")
   expect writer <= later_reader
 }
+
+// Early in its wait, a command tries a lock at least this often.
+const retry_time = 10ms
+
+fn any_reader() -> Visit {
+  Visit { access: :read_only, delay: each(0ms, 100ms, 200ms), length: each(20ms, 250ms) }
+}
+
+test "a writer waits for just the readers that came before it, and has the store alone" {
+  writer = Visit { access: :writable, delay: each(50ms, 150ms), length: 100ms }
+  visits: List<Visit> = [any_reader(), any_reader(), any_reader()]
+  granted = turns(visits + [writer])
+  writer_turn = granted[visits.size]
+
+  var due = writer.delay
+  for at, reader in visits {
+    if reader.delay < writer.delay {
+      expect granted[at] <= reader.delay + retry_time
+      expect granted[at] + reader.length <= writer_turn
+      due = max(due, granted[at] + reader.length)
+    } else {
+      expect granted[at] >= writer_turn + writer.length
+    }
+  }
+
+  expect writer_turn <= due + retry_time
+}
