@@ -44,6 +44,6 @@
 - A store from before there were ledgers gets one at its next change, and older builds then refuse
   it. Until then each command reads all of it, and a page from an earlier commit can go unnoticed.
 - The file never shrinks. Freed pages are wiped and used again.
-- Readers share a store, and a writer waits to have it alone.
+- Readers share a store, and a writer waits to have it alone. Readers that come later wait for it.
 - A command holds its whole input or output in memory, and prints nothing if it fails.
 - A command that exits with 4 or is killed may still have made its whole change.

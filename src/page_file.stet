@@ -149,8 +149,11 @@ pub fn open(
   claim if succeeds and access is :writable { result.committed.originals.is_empty() }
 
   if not io.exists("{folder}/pages") { fail FolderProblem.no_store }
-  lock = io.lock("{folder}/", shared: access is :read_only)
-  file = if access is :read_only { io.open("{folder}/pages") } else { open_to_write(folder) }
+  lock = wait_for_turn(folder, access)
+
+  // A writer that was killed may have made or removed the journal without syncing the folder.
+  if access is :writable { io.sync(folder) }
+  file = open_pages(folder, access)
   size = file.size()
   found = read_journal(folder)
   committed = found else Journal { page_count: size / page_size }
@@ -166,10 +169,22 @@ pub fn open(
   pages
 }
 
-fn open_to_write(folder: Path) -> io.File {
-  // A writer that was killed may have made or removed the journal without syncing the folder.
-  io.sync(folder)
-  io.open_to_write("{folder}/pages", create: false)
+// The folder's lock is the one that guards the store, but readers that overlap could keep a writer
+// from it for ever. So a command holds the file's lock while it waits, and later readers stop
+// there.
+fn wait_for_turn(folder: Path, access: Access) -> io.Lock {
+  gate = open_pages(folder, access)
+  gate.lock(shared: access is :read_only)
+  lock = io.lock("{folder}/", shared: access is :read_only)
+  gate.unlock()
+  lock
+}
+
+fn open_pages(folder: Path, access: Access) -> io.File {
+  match access {
+    :read_only => io.open("{folder}/pages")
+    :writable => io.open_to_write("{folder}/pages", create: false)
+  }
 }
 
 fn roll_back(folder: Path, file: io.File, journal: Journal) {
