@@ -16,3 +16,8 @@ pub fn record(product: Size, language: Size, variant: Size) -> Text {
     + "ships to={countries[variant % countries.size]}; "
     + "label={prose(1000 + 10 * product + language, 150)}; made by Example Cosmetics Ltd"
 }
+
+// Different for each of 20 variants.
+pub fn shade_and_country(variant: Size) -> Text {
+  "; shade={shades[variant % shades.size]}; ships to={countries[variant % countries.size]}"
+}

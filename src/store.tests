@@ -382,3 +382,39 @@ test "no sweep in order keeps meeting the anchor, wherever the rows have their n
 
   expect weighings <= max_weighings_in_sweep
 }
+
+// One of a product's 20 rows. Every product has the same first `shared` bytes of its 700.
+fn variant_of(product: Size, variant: Size, shared: Size) -> Text {
+  catalog.prose(999, shared)
+    + catalog.prose(product, 700 - shared)
+    + catalog.shade_and_country(variant)
+}
+
+fn put_products(edit records: Records, count: Size, shared: Size) {
+  for product in 0..count {
+    for variant in 0..20 {
+      put_text(edit records, "{product} {variant}", variant_of(product, variant, shared))
+    }
+  }
+}
+
+// What those rows would take if each product's first row were the anchor of its others.
+fn bytes_by_product(count: Size, shared: Size) -> Int {
+  List<Int>
+    .filled_by(count, product => {
+      anchor = variant_of(product, 0, shared)
+      encoder = Encoder(anchor)
+      anchor.size
+        + List<Int>
+          .filled_by(19, at => encoder.encode(variant_of(product, at + 1, shared)).size)
+          .sum()
+    })
+    .sum()
+}
+
+test "products that are edited apart get anchors of their own, though they share most of their text" {
+  var records = new_store()
+  put_products(edit records, 40, shared: 700)
+  put_products(edit records, 40, shared: 420)
+  expect census(edit records).stored_bytes() <= 2 * bytes_by_product(40, 420)
+}
