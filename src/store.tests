@@ -418,3 +418,12 @@ test "products that are edited apart get anchors of their own, though they share
   put_products(edit records, 40, shared: 420)
   expect census(edit records).stored_bytes() <= 2 * bytes_by_product(40, 420)
 }
+
+test "however much products share, they take at most twice what an anchor for each would" {
+  set_time_limit(120s)
+  (shared, were_alike) = (each(0, 300, 400, 500, 600), each(false, true))
+  var records = new_store()
+  if were_alike { put_products(edit records, 30, shared: 700) }
+  put_products(edit records, 30, shared)
+  expect census(edit records).stored_bytes() <= 2 * bytes_by_product(30, shared)
+}
