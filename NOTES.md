@@ -26,6 +26,7 @@
 - A row is stored as a difference only if that takes at most half its size. Otherwise it's stored
   whole, and can be an anchor. The search goes by samples, so it can miss the best anchor. A larger
   difference that an older build's promotion left is still read, and isn't damage.
+- Of the anchors that are found, a later one is only chosen over an older if it saves over an eighth.
 - A row that's stored whole stays whole until it's edited, even if a similar row comes later.
 - An anchor's dependents are reviewed after about half as many changes as there are of them, and
   sooner if the changes are large. Rows that have drifted together get their new anchor then, and

@@ -1,4 +1,4 @@
-// Finds the anchor that a text differs least from.
+// Finds an anchor that a text differs little from.
 import ./delta { Encoder }
 import ./records { AnchorId, Contents, Records, Row }
 import ./samples
@@ -39,6 +39,10 @@ pub fn best_difference(edit records: Records, text: [u8], previous: AnchorId?) -
   var ids = likely_anchors(edit records, text)
   if previous is some(id) { ids.push_unique(id) }
 
+  // The oldest anchor wins unless a later one saves over an eighth. If a few bytes decided, rows
+  // that are alike would scatter among families, and no review would see enough of them to give
+  // them an anchor of their own.
+  ids.sort()
   var best: Row? = none, size_to_beat = text.size / 2 + 1
   for id in ids {
     invariant size_to_beat <= text.size / 2 + 1
@@ -47,7 +51,7 @@ pub fn best_difference(edit records: Records, text: [u8], previous: AnchorId?) -
     anchor = records.anchor(id)
     changes = Encoder(anchor.text).encode(text)
     if changes.size < size_to_beat {
-      size_to_beat = changes.size
+      size_to_beat = changes.size - changes.size / 8
       best = :difference(id, changes)
     }
   }
