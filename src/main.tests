@@ -66,6 +66,13 @@ test "each kind of failure has its exit code" with scenarios {
   })
 }
 
+test "a key that's refused for its byte-order mark is told why" with scenarios {
+  with_store(() => {
+    joined = run_command("s import", "\u{feff}a\tone\n\u{feff}b\ttwo\n")
+    expect joined.exit_code == 2 and joined.stderr.contains("byte-order mark")
+  })
+}
+
 test "a reader that goes away ends the tool with 141" with scenarios {
   with_store(() => {
     _ = output_of("put a one")
