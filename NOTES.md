@@ -21,7 +21,7 @@
 7. The report's numbers are true.
 
 ## Other rules that a user would notice
-- A key is UTF-8 text that isn't empty, has no control characters, and doesn't start with a
+- A key is UTF-8 text that isn't empty, has no ASCII control characters, and doesn't start with a
   byte-order mark. Keys are compared and listed by their bytes.
 - A row is stored as a difference only if that takes at most half its size. Otherwise it's stored
   whole, and can be an anchor. The search goes by samples, so it can miss the best anchor. A larger

@@ -17,7 +17,8 @@ fn is_key(text: Str) -> Bool {
     and text.bytes.all(byte => byte >= ' ' and byte != 0x7f)
 }
 
-pub const key_rule = "a key is UTF-8 text that isn't empty, and has no control characters"
+pub const key_rule = "a key is UTF-8 text that isn't empty, has no ASCII control characters, "
+  + "and doesn't start with a byte-order mark"
 
 pub fn parse_key(name: [u8]) -> Key? {
   claim if result is some(key) { key.bytes == name }
