@@ -5,10 +5,21 @@
   grows with the square of their number. An anchor with up to 32 dependents has all of them tried.
   A larger one has a scattering of 32 tried, and the cheapest is weighed against the hidden copy. If
   that loses, the row nearest to the anchor is tried too. The row being edited is never the one.
+  So a large family can keep a hidden copy although one untried row would beat it: 2,410 bytes
+  against 1,901, where just one of 201 rows had both of the parts that the others were made of.
 - **Which bytes does a remedy take?** Those that the report calls stored: the anchor's text and its
   dependents' differences. Keys, indexes and spare room in pages don't count. A tie promotes.
 - **Must a promotion re-encode every other row as a difference?** Not one that would then take over
   half its size. That row is stored whole, and counts at its full size against the promotion.
+  So a hidden copy of 1,763 bytes can be kept where re-encoding the row would take about 1,560.
+- **How hard should it look for small groups?** A review tries 8 rows as new anchors. Where over half
+  of every row is common wording, thousands of products with a few rows each can stay in one family.
+  2,000 products with 8 rows each, imported in no order, take 40% of their size where 14% would do.
+  Finding them all would take another kind of search.
+- **Should an import be stricter?** Its last line needs no line feed, so input that's cut off
+  stores a cut-off row. And a line with a blank key and two more cells is still read as base64 if
+  the last one happens to spell a line feed, as `Colombia` does. Refusing the first would refuse
+  some hand-made files, and ruling out the second would change what `export` writes.
 
 ## Rules that must always hold
 1. Every row reads back exactly as I stored it.
@@ -26,7 +37,7 @@
 - A row is stored as a difference only if that takes at most half its size. Otherwise it's stored
   whole, and can be an anchor. The search goes by samples, so it can miss the best anchor. A larger
   difference that an older build's promotion left is still read, and isn't damage.
-- Of the anchors that are found, a later one is only chosen over an older if it saves over an eighth.
+- Of the anchors that are found, a later one only wins over an older if it saves over an eighth.
 - A row that's stored whole stays whole until it's edited, even if a similar row comes later.
 - An anchor's dependents are reviewed after about half as many changes as there are of them, and
   sooner if the changes are large. Rows that have drifted together get their new anchor then, and

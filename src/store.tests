@@ -412,7 +412,7 @@ fn bytes_by_product(count: Size, shared: Size) -> Int {
     .sum()
 }
 
-test "products that are edited apart get anchors of their own, though they share most of their text" {
+test "products that are edited apart get their own anchors, though they share most of their text" {
   var records = new_store()
   put_products(edit records, 40, shared: 700)
   put_products(edit records, 40, shared: 420)
