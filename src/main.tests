@@ -51,6 +51,34 @@ test "rows are imported together, and exported in order" with scenarios {
   })
 }
 
+fn cut_off_at(line: Size) -> CommandResult {
+  refused(
+    2,
+    "line {line}: the input may be cut off; if this line is whole, end it with a line feed",
+  )
+}
+
+test "an import that ends in the middle of a line changes nothing, and says so" with scenarios {
+  with_store(() => {
+    rows = "Coral\tCoral lipstick. Avoid contact with eyes.\n"
+      + "Ruby\tRuby lipstick. Avoid contact with eyes.\n"
+    expect output_of("import", rows) == "imported 2 rows\n"
+    pages = read_file_bytes("s/pages")
+
+    expect run_command("s import", "Coral\tCoral balm.\nRuby\tRuby lipstick. Avoid con")
+      == cut_off_at(2)
+    write_file("new.tsv", "Plum\tPlum tint.\nNude\tNude tint.\n\tNote\tYQpi")
+    expect run_command("s import new.tsv") == cut_off_at(3)
+    expect run_command("s import", "no tab here\nRuby\tRuby lip")
+      == refused(2, "line 1: expected a key, a tab and a row")
+    expect read_file_bytes("s/pages") == pages
+
+    for nothing in ["", "\u{feff}"] { expect output_of("import", nothing) == "imported 0 rows\n" }
+    expect output_of("put Sand", "Sand blush.") == ""
+    expect output_of("export") == rows + "Sand\tSand blush.\n"
+  })
+}
+
 test "each kind of failure has its exit code" with scenarios {
   with_store(() => {
     expect run_command("s frobnicate").exit_code == 2
