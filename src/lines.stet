@@ -43,6 +43,11 @@ fn parse_line(line: [u8]) -> Line {
 
 // Spreadsheets start their files with a byte-order mark, which is dropped.
 pub fn parse(input: [u8]) -> List<Line> {
+  // Input that ends in the middle of a line gives no rows at all.
+  claim if succeeds {
+    input.is_empty() or input == records.byte_order_mark.bytes or input.last() == '\n'
+  }
+
   var parsed = List<Line>(), rest = input.strip_prefix(records.byte_order_mark) else input
   while not rest.is_empty() {
     (line, after) = rest.cut('\n')

@@ -4,6 +4,25 @@ test "what's written reads back" (rows: List<Line>) {
   expect parse(out) == rows
 }
 
+test "wherever an export is cut, it gives whole rows or names the unfinished line" (
+  rows: List<Line>,
+) {
+  var out = List<u8>()
+  for at, row in rows {
+    start = out.size
+    write(edit out, row.key, row.text)
+    for end in start + 1..out.size {
+      var refusal: BadLine? = none
+      _ = parse(out[..end]) catch e { refusal = e }
+      expect refusal is some(bad)
+        and bad.number == at + 1
+        and bad.problem.message.contains("cut off")
+    }
+
+    expect parse(out) == rows[..at + 1]
+  }
+}
+
 test "a row is taken as it stands" {
   expect parse("\u{feff}a\tx\\n\ty\r\nb\t\n\tc\tMQoy\nd\tlast") == [
     Line { key: "a", text: "x\\n\ty\r".bytes },
