@@ -16,10 +16,6 @@
   of every row is common wording, thousands of products with a few rows each can stay in one family.
   2,000 products with 8 rows each, imported in no order, take 40% of their size where 14% would do.
   Finding them all would take another kind of search.
-- **Should an import be stricter?** Its last line needs no line feed, so input that's cut off
-  stores a cut-off row. And a line with a blank key and two more cells is still read as base64 if
-  the last one happens to spell a line feed, as `Colombia` does. Refusing the first would refuse
-  some hand-made files, and ruling out the second would change what `export` writes.
 
 ## Rules that must always hold
 1. Every row reads back exactly as I stored it.
@@ -30,6 +26,8 @@
    dependent is ever stranded. A change that was reported as done stays done.
 6. A damaged file is reported as damaged, and never read as a wrong row.
 7. The report's numbers are true.
+8. An import that ends in the middle of a line changes nothing, and says so.
+9. Whatever `export` prints can be imported, and gives the same rows.
 
 ## Other rules that a user would notice
 - A key is UTF-8 text that isn't empty, has no ASCII control characters, and doesn't start with a
@@ -46,9 +44,11 @@
   dependent, if not before.
 - Putting the text that a row already has changes nothing.
 - In an import, a later line for the same key wins, a carriage return is part of its row, and a
-  blank line is an error. The last line needs no line feed, and a leading byte-order mark is dropped.
+  blank line is an error. A leading byte-order mark is dropped, and input with nothing else has 0 rows.
+- An import reports its first bad line. A last line with no line feed is reported as maybe cut off,
+  whatever else is wrong with it.
 - An import takes a line that starts with a tab only if it's just what `export` would write: padded
-  base64, of a row that has a line feed.
+  base64, of a row that has a line feed. A line with a blank key that is just that is read as base64.
 - A copy of the folder that's made during a change has one commit's rows, or is reported as damaged.
   A whole earlier copy that's put back is a sound store, and nothing shows that it's old.
 - A journal is only undone if every page is then sound and from one commit. Otherwise the store is

@@ -4,12 +4,14 @@
 //     <tab> KEY <tab> ROW in base64      for a row with a line feed in it
 //
 // Nothing is escaped, so backslashes, tabs and carriage returns in a row stand for themselves.
+// The last line ends in a line feed too, or input that was cut off would pass for a shorter row.
 import codec
 import ./records { Key }
 
 pub data Line { key: Key, text: List<u8> }
 
 pub table Problem | message: Str {
+  cut_off         | "the input may be cut off; if this line is whole, end it with a line feed"
   no_tab          | "expected a key, a tab and a row"
   bad_key         | records.key_rule
   bad_base64      | "the key is blank, or the row isn't base64 with a line feed in it"
@@ -41,19 +43,23 @@ fn parse_line(line: [u8]) -> Line {
   Line { key, text }
 }
 
+spec fn is_finished(input: [u8]) -> Bool {
+  input.is_empty() or input == records.byte_order_mark.bytes or input.last() == '\n'
+}
+
 // Spreadsheets start their files with a byte-order mark, which is dropped.
 pub fn parse(input: [u8]) -> List<Line> {
   // Input that ends in the middle of a line gives no rows at all.
-  claim if succeeds {
-    input.is_empty() or input == records.byte_order_mark.bytes or input.last() == '\n'
-  }
+  claim if succeeds { is_finished(input) }
 
   var parsed = List<Line>(), rest = input.strip_prefix(records.byte_order_mark) else input
   while not rest.is_empty() {
-    (line, after) = rest.cut('\n')
+    invariant if rest.is_empty() { is_finished(input) } else { rest.last() == input.last() }
+
     number = parsed.size + 1
+    (line, some(after)) = rest.cut('\n') else fail BadLine { number, problem: :cut_off }
     parsed.push(parse_line(line) catch problem { fail BadLine { number, problem } })
-    rest = after else []
+    rest = after
   }
 
   parsed

@@ -24,7 +24,7 @@ test "wherever an export is cut, it gives whole rows or names the unfinished lin
 }
 
 test "a row is taken as it stands" {
-  expect parse("\u{feff}a\tx\\n\ty\r\nb\t\n\tc\tMQoy\nd\tlast") == [
+  expect parse("\u{feff}a\tx\\n\ty\r\nb\t\n\tc\tMQoy\nd\tlast\n") == [
     Line { key: "a", text: "x\\n\ty\r".bytes },
     Line { key: "b", text: [] },
     Line { key: "c", text: "1\n2".bytes },
@@ -34,14 +34,20 @@ test "a row is taken as it stands" {
 
 test "a bad line is named" {
   expect parse("a\tx\n\nb\ty") fails BadLine { number: 2, problem: :no_tab }
-  expect parse("\t\tx") fails BadLine { number: 1, problem: :bad_key }
-  expect parse("a\tx\n\u{feff}b\ty") fails BadLine { number: 2, problem: :bad_key }
-  expect parse("\ta\t!") fails BadLine { number: 1, problem: :bad_base64 }
+  expect parse("\t\tx\n") fails BadLine { number: 1, problem: :bad_key }
+  expect parse("a\tx\n\u{feff}b\ty\n") fails BadLine { number: 2, problem: :bad_key }
+  expect parse("\ta\t!\n") fails BadLine { number: 1, problem: :bad_base64 }
+}
+
+test "an unfinished last line may be cut off, whatever else is wrong with it" {
+  line = each("b\ty", "b\ty\r", "no tab", "\t\tx", "\tb\t!", " ", "\u{feff}")
+  expect parse("a\tx\n{line}") fails BadLine { number: 2, problem: :cut_off }
+  expect parse(records.byte_order_mark.bytes[..2]) fails BadLine { number: 1, problem: :cut_off }
 }
 
 test "a line whose key was left blank isn't taken for base64" {
   expect parse("a\tRuby\tJapan\n\tNude\tNorway\n") fails BadLine { number: 2, .. }
-  expect parse("\tRuby\tPeru") fails BadLine { number: 1, .. }
+  expect parse("\tRuby\tPeru\n") fails BadLine { number: 1, .. }
 }
 
 const cells = ["", "Ruby", "Norway", "Cocoa", "Cocoa\r", "anti-age", "12", "MQoy", "Cg==", "Cg"]
