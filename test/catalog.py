@@ -32,5 +32,15 @@ def rows(products, formula=0):
     return made
 
 
+def small_products(products):
+    """Returns 8 rows for each product: 400 bytes of common wording, 240 of its own, and a shade."""
+    wording = words("wording", 100)[:400]
+    return [
+        (f"{product}-{shade}", f"{wording}{words(product, 60)[:240]}shade {shade}")
+        for product in range(products)
+        for shade in range(8)
+    ]
+
+
 def as_lines(pairs):
     return "".join(f"{key}\t{row}\n" for key, row in pairs).encode()

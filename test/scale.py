@@ -41,6 +41,22 @@ for changes in [first, list(catalog.rows(200, formula=1).items())]:
     assert numbers["stored bytes"] < 0.10 * numbers["row bytes"], numbers
     assert numbers["file bytes"] < 0.33 * numbers["row bytes"], numbers
 
+# Small products arrive one after another, a shade at a time, in no order, and in eight imports.
+by_product = catalog.small_products(2000)
+shades = [by_product[shade::8] for shade in range(8)]
+orders = {
+    "by product": [by_product],
+    "by shade": [sum(shades, [])],
+    "shuffled": [random.Random(3).sample(by_product, len(by_product))],
+    "eight imports": shades,
+}
+for order, imports in orders.items():
+    run(order, "init")
+    rows = {}
+    for changes in imports:
+        numbers = load(order, rows, changes)
+    assert numbers["stored bytes"] <= 0.20 * numbers["row bytes"], (order, numbers)
+
 # One anchor has every row, and they're then pulled away in order, its own first.
 run("family", "init")
 rows = {}
