@@ -427,3 +427,48 @@ test "however much products share, they take at most twice what an anchor for ea
   put_products(edit records, 30, shared)
   expect census(edit records).stored_bytes() <= 2 * bytes_by_product(30, shared)
 }
+
+type Order = by_product | by_shade | shuffled
+
+// Each product and shade, in the order in which they arrive.
+fn Order.arrivals(self, products: Size, shades: Size, seed: u64) -> List<(Size, Size)> {
+  var rows = List<(Size, Size)>.filled_by(products * shades, at => (at / shades, at % shades))
+  var rng = random.new(seed)
+  match self {
+    :by_product => {}
+    :by_shade => rows.sort_by(((_, shade)) => shade)
+    :shuffled => rng.shuffle(edit rows)
+  }
+
+  rows
+}
+
+table Range  | brands: Size | own_size: Size | shades: Size {
+  one_brand  | 1            | 240            | 8
+  two_brands | 2            | 280            | 6
+  much_alike | 1            | 140            | 12
+}
+
+// Its 640 bytes have wording that every product has, then its brand's, and then its own.
+fn Range.product_text(self, product: Size, seed: Size) -> Text {
+  catalog.prose(10_000 + seed, 150)
+    + catalog.prose(20_000 + 10 * seed + product % @brands, 490 - @own_size)
+    + catalog.prose(product, @own_size)
+}
+
+test "in any order, many small products take little more than an anchor for each would" {
+  set_time_limit(120s)
+  (range, order, seed) = (each(Range.all), each(Order.all), each(0..3))
+  products = 300
+  var records = new_store()
+  rows = order.arrivals(products, range.shades, u64(seed)).map(((product, shade)) => {
+    ("{product} {shade}", "{range.product_text(product, seed)}shade {shade}")
+  })
+
+  for (key, text) in rows { put_text(edit records, key, text) }
+  for (key, text) in rows { expect get(edit records, key) == text.bytes }
+
+  // A product needs one whole row, and under 10 bytes for each of its others.
+  needed = products * (647 + 10 * (range.shades - 1))
+  expect census(edit records).stored_bytes() <= needed + needed / 10
+}
