@@ -3,6 +3,7 @@ import xxh
 import ./damage { Damaged }
 import ./delta { Encoder }
 import ./records { Anchor, Key }
+import ./samples { Grouping }
 
 pub data Dependent { key: Key, delta: List<u8> }
 pub data Family { anchor: Anchor, dependents: List<Dependent> }
@@ -10,7 +11,7 @@ pub data Family { anchor: Anchor, dependents: List<Dependent> }
 // Each heir that's tried has every other dependent re-encoded against it.
 const max_heirs = 32
 
-// How many dependents are tried as new anchors each time that a family is regrouped.
+// How many dependents are tried as new anchors, of a whole family or of one of its clusters.
 const max_founders = 8
 
 // About what a new anchor's record and its listings under its samples take, beyond its text.
@@ -318,37 +319,32 @@ fn Family.founders(self) -> List<Key> {
   drawn.first_items(max_founders).map(at => copy @dependents[at].key)
 }
 
-// Gives new anchors to groups of dependents that have drifted away together, where that saves
-// bytes. Removes those rows from this family, and returns their new families.
-pub fn Family.regroup(edit self) -> List<Family> {
-  claim if is_sound(old self) { succeeds }
-
+// Some of the dependents of `before` have left for the `founded` families, and the rest are
+// `after`.
+pub spec fn is_regrouped(before: Family, after: Family, founded: [Family]) -> Bool {
   // No row is lost, added or changed, and they never take more bytes than they did.
-  claim if succeeds {
-    every name: Key, text: List<u8> {
-      has_row(old self, name, text)
-        == (has_row(self, name, text) or any_has_row(result, name, text))
-    }
-  }
-
-  claim if succeeds { size_of(self) + size_of_all(result) <= size_of(old self) }
-
-  claim if succeeds and is_lean(old self) {
-    every group in result { is_lean(group) }
-  }
-
-  claim if succeeds {
-    @anchor == (old self).anchor and every group in result { is_readable(group) }
-  }
-
-  // The anchor's own row stays where it is.
-  claim if succeeds {
-    every name: Key, text: List<u8> {
-      if any_has_row(result, name, text) {
-        has_dependent(@anchor.text, (old self).dependents, name, text)
+  (every name: Key, text: List<u8> {
+    has_row(before, name, text) == (has_row(after, name, text) or any_has_row(founded, name, text))
+  })
+    and size_of(after) + size_of_all(founded) <= size_of(before)
+    and (every group in founded {
+      is_readable(group) and if is_lean(before) { is_lean(group) }
+    })
+    // The anchor's own row stays where it is.
+    and after.anchor == before.anchor
+    and every name: Key, text: List<u8> {
+      if any_has_row(founded, name, text) {
+        has_dependent(before.anchor.text, before.dependents, name, text)
       }
     }
-  }
+}
+
+// Tries a few dependents as new anchors. Removes the rows that follow one, where that saves bytes,
+// and returns their new families.
+fn Family.try_founders(edit self) -> List<Family> {
+  claim if is_sound(old self) { succeeds and is_sound(self) }
+  claim if succeeds and is_lean(old self) { is_lean(self) }
+  claim if succeeds { is_regrouped(old self, self, result) }
 
   var founded = List<Family>()
   for key in @founders() {
@@ -368,6 +364,52 @@ pub fn Family.regroup(edit self) -> List<Family> {
     if rest.stored_size() + group.stored_size() + anchor_overhead < @stored_size() {
       self = rest
       founded.push(group)
+    }
+  }
+
+  founded
+}
+
+// Returns the dependents in clusters whose differences are alike. A row that's within an eighth of
+// its anchor has little to gain, so it isn't worth sampling, and is a cluster by itself.
+fn Family.clusters(self) -> List<List<Dependent>> {
+  var grouping = Grouping(), clusters = List<List<Dependent>>()
+  for dependent in @dependents {
+    is_far = 8 * dependent.delta.size > @anchor.text.size
+    at = grouping.place(if is_far { dependent.delta } else { [] })
+    if at < clusters.size { clusters[at].push(dependent) } else { clusters.push([dependent]) }
+  }
+
+  clusters
+}
+
+// The cluster's differences take more bytes than a new anchor for them would.
+fn could_pay(anchor: Anchor, cluster: [Dependent]) -> Bool {
+  cluster.size > 1
+    and cluster.sum(dependent => dependent.delta.size)
+      > rebuild(anchor, cluster[0].delta).size + anchor_overhead
+}
+
+// Gives new anchors to groups of dependents that have drifted away together, where that saves
+// bytes. Removes those rows from this family, and returns their new families.
+pub fn Family.regroup(edit self) -> List<Family> {
+  claim if is_sound(old self) { succeeds }
+  claim if succeeds { is_regrouped(old self, self, result) }
+
+  var founded = @try_founders()
+
+  // That keeps up with a few groups. If there are many, each is tried as a family by itself, so
+  // that its founders are only compared with its own rows.
+  clusters = @clusters()
+  if clusters.count(cluster => could_pay(@anchor, cluster)) <= max_founders { return founded }
+  @dependents.clear()
+  for cluster in clusters {
+    if could_pay(@anchor, cluster) {
+      var alike = Family { anchor: copy @anchor, dependents: cluster }
+      founded.append(alike.try_founders())
+      @dependents.append(alike.dependents)
+    } else {
+      @dependents.extend(cluster)
     }
   }
 

@@ -83,6 +83,24 @@ test "rows that share a change get an anchor of their own, once there are enough
   expect many == family_of(english[0], english)
 }
 
+test "one regrouping finds every small product that has rows enough to pay for an anchor" {
+  wording = catalog.prose(999, 400)
+  var rows = List<Text>()
+  for shade in 0..4 {
+    for product in 0..100 {
+      if shade <= product % 4 {
+        rows.push("{wording}{catalog.prose(product, 240)}shade {shade}")
+      }
+    }
+  }
+
+  before = family_of(wording, rows)
+  var rest = copy before
+  founded = rest.regroup()
+  expect founded.map(group => group.dependents.size) == List.filled(25, 3)
+  expect rows_in_all(founded + [rest]) == rows_in(before)
+}
+
 type Part = Int where 0 <= it < 5
 type Parts = List<Part> where it.size <= 6
 type Rows = List<Parts> where 1 <= it.size <= 8

@@ -27,3 +27,15 @@ test "text that's put in front doesn't change the samples of the rest" {
   text = catalog.prose(1, 1000)
   expect shared_count("new" + text, text) >= 13
 }
+
+test "texts are grouped with the first one that's much like them" {
+  var grouping = Grouping()
+  for variant in 0..3 {
+    for product in 0..100 {
+      expect grouping.place("{catalog.prose(product, 200)}; shade {variant}") == product
+    }
+  }
+
+  // A text with no samples is like no other.
+  for group in 100..103 { expect grouping.place("short") == group }
+}

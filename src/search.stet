@@ -5,18 +5,22 @@ import ./samples
 
 // These keep a search's work the same however many anchors there are.
 const max_anchors_per_sample = 32
-const max_comparisons = 8
+const max_most_voted = 8
 
 // Returns the anchors that share the most samples with `text`. A sample has one vote to divide
 // among its anchors, so wording that every row has counts for little.
+//
+// Each sample's oldest anchor is returned too. The votes shift as anchors are added, so by them
+// alone, a product's rows that arrive far apart would join different families.
 fn likely_anchors(edit records: Records, text: [u8]) -> List<AnchorId> {
-  var votes = Map<AnchorId, F64>()
+  var votes = Map<AnchorId, F64>(), oldest = List<AnchorId>()
   for sample in samples.of_row(text) {
     ids = records.anchors_with(sample, max_anchors_per_sample)
+    if ids.first() is some(id) { oldest.push(id) }
     for id in ids { votes.get_or_insert(id, 0.0) += 1.0 / F64(ids.size) }
   }
 
-  votes.keys().sorted_by(id => -votes[id]).first_items(max_comparisons)
+  Set.of(votes.keys().sorted_by(id => -votes[id]).first_items(max_most_voted) + oldest).keys()
 }
 
 // The row is a difference that reads as this text, and takes at most half its size.
