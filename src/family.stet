@@ -322,20 +322,16 @@ fn Family.founders(self) -> List<Key> {
 // Some of the dependents of `before` have left for the `founded` families, and the rest are
 // `after`.
 pub spec fn is_regrouped(before: Family, after: Family, founded: [Family]) -> Bool {
-  // No row is lost, added or changed, and they never take more bytes than they did.
-  (every name: Key, text: List<u8> {
-    has_row(before, name, text) == (has_row(after, name, text) or any_has_row(founded, name, text))
-  })
-    and size_of(after) + size_of_all(founded) <= size_of(before)
-    and (every group in founded {
-      is_readable(group) and if is_lean(before) { is_lean(group) }
+  // The anchor and its own row stay. No other row is lost, added or changed.
+  after.anchor == before.anchor
+    and (every name: Key, text: List<u8> {
+      has_dependent(before.anchor.text, before.dependents, name, text)
+        == (has_dependent(before.anchor.text, after.dependents, name, text)
+          or any_has_row(founded, name, text))
     })
-    // The anchor's own row stays where it is.
-    and after.anchor == before.anchor
-    and every name: Key, text: List<u8> {
-      if any_has_row(founded, name, text) {
-        has_dependent(before.anchor.text, before.dependents, name, text)
-      }
+    and size_of(after) + size_of_all(founded) <= size_of(before)
+    and every group in founded {
+      is_readable(group) and if is_lean(before) { is_lean(group) }
     }
 }
 
@@ -350,9 +346,9 @@ fn Family.try_founders(edit self) -> List<Family> {
   for key in @founders() {
     invariant if is_sound(old self) { is_sound(self) }
     invariant every name: Key, text: List<u8> {
-      if any_has_row(founded, name, text) or has_dependent(@anchor.text, @dependents, name, text) {
-        has_dependent(@anchor.text, (old self).dependents, name, text)
-      }
+      has_dependent(@anchor.text, (old self).dependents, name, text)
+        == (has_dependent(@anchor.text, @dependents, name, text)
+          or any_has_row(founded, name, text))
     }
 
     invariant if is_lean(old self) {
@@ -370,11 +366,27 @@ fn Family.try_founders(edit self) -> List<Family> {
   founded
 }
 
+spec fn delta_bytes(dependents: [Dependent]) -> Int {
+  dependents.sum(dependent => dependent.delta.size)
+}
+
+// The clusters have just these dependents, in as many bytes.
+spec fn is_divided(dependents: [Dependent], clusters: [List<Dependent>]) -> Bool {
+  clusters.sum(cluster => delta_bytes(cluster)) == delta_bytes(dependents)
+    and every dependent: Dependent {
+      dependents.has(dependent) == any cluster in clusters { cluster.has(dependent) }
+    }
+}
+
 // Returns the dependents in clusters whose differences are alike. A row that's within an eighth of
 // its anchor has little to gain, so it isn't worth sampling, and is a cluster by itself.
 fn Family.clusters(self) -> List<List<Dependent>> {
+  claim is_divided(@dependents, result)
+
   var grouping = Grouping(), clusters = List<List<Dependent>>()
-  for dependent in @dependents {
+  for done, dependent in @dependents {
+    invariant is_divided(@dependents[..done], clusters)
+
     is_far = 8 * dependent.delta.size > @anchor.text.size
     at = grouping.place(if is_far { dependent.delta } else { [] })
     if at < clusters.size { clusters[at].push(dependent) } else { clusters.push([dependent]) }
@@ -402,8 +414,23 @@ pub fn Family.regroup(edit self) -> List<Family> {
   // that its founders are only compared with its own rows.
   clusters = @clusters()
   if clusters.count(cluster => could_pay(@anchor, cluster)) <= max_founders { return founded }
+  spec undivided = self
   @dependents.clear()
-  for cluster in clusters {
+  for at, cluster in clusters {
+    invariant @anchor == undivided.anchor
+    invariant size_of(self) + size_of_all(founded) + clusters[at..].sum(each => delta_bytes(each))
+      <= size_of(old self)
+    invariant every group in founded {
+      is_readable(group) and if is_lean(old self) { is_lean(group) }
+    }
+
+    invariant every name: Key, text: List<u8> {
+      has_dependent(@anchor.text, (old self).dependents, name, text)
+        == (has_dependent(@anchor.text, @dependents, name, text)
+          or any_has_row(founded, name, text)
+          or any each in clusters[at..] { has_dependent(@anchor.text, each, name, text) })
+    }
+
     if could_pay(@anchor, cluster) {
       var alike = Family { anchor: copy @anchor, dependents: cluster }
       founded.append(alike.try_founders())
