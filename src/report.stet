@@ -46,6 +46,7 @@ pub fn measure(edit records: Records) -> Report {
 
   rows = records.all_rows()
   for at, (_, row) in rows {
+    // Each number is true of the rows so far. All are listed, though the prover could find one.
     invariant identical(records.contents, held)
     invariant report.whole_rows == rows[..at].sum(pair => Int(pair.1 is :whole(_)))
     invariant report.differences == rows[..at].sum(pair => Int(pair.1 is not :whole(_)))

@@ -100,15 +100,6 @@ proof fn a_loaded_family_is_sound(held: Contents, id: AnchorId, members: Family)
   }
 }
 
-proof fn a_family_can_move(held: Contents, group: Family) {
-  require family.is_readable(group)
-  require every key: Key, text: List<u8> {
-    if family.has_row(group, key, text) { text_at(held, key) == text }
-  }
-
-  claim can_move(held, group)
-}
-
 proof fn families_can_move(held: Contents, id: AnchorId, members: Family, groups: [Family]) {
   require is_sound(held), is_family_of(held, id, members)
   require every group in groups { family.is_readable(group) }
@@ -118,7 +109,7 @@ proof fn families_can_move(held: Contents, id: AnchorId, members: Family, groups
     }
   }
 
-  claim every group in groups { can_move(held, group) } by { a_family_can_move(held, group) }
+  claim every group in groups { can_move(held, group) }
 }
 
 // A sum over a map can be taken over a list, if that has each of the keys that count just once.
