@@ -57,6 +57,25 @@ for order, imports in orders.items():
         numbers = load(order, rows, changes)
     assert numbers["stored bytes"] <= 0.20 * numbers["row bytes"], (order, numbers)
 
+
+def seconds_to_import(products):
+    changes = catalog.small_products(products)
+    random.Random(4).shuffle(changes)
+    run(f"{products} products", "init")
+    start = os.times().children_user
+    run(f"{products} products", "import", input=catalog.as_lines(changes))
+    return os.times().children_user - start
+
+
+# Eight times the rows take about 9 times as long. Comparing every pair would take 64 times.
+few, many = seconds_to_import(500), seconds_to_import(4000)
+assert many < 24 * few, (few, many)
+
+# The README's catalog.
+run("readme", "init")
+numbers = load("readme", {}, list(catalog.rows(420).items()))
+assert numbers["stored bytes"] <= 4_258_175, numbers
+
 # One anchor has every row, and they're then pulled away in order, its own first.
 run("family", "init")
 rows = {}
