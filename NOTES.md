@@ -1,25 +1,11 @@
 # Notes
 
 ## Open questions about the spec
-- **Which row may be promoted?** The spec doesn't say, and trying every dependent takes time that
-  grows with the square of their number. An anchor with up to 32 dependents has all of them tried.
-  A larger one has a scattering of 32 tried, and the cheapest is weighed against the hidden copy. If
-  that loses, the row nearest to the anchor is tried too. The row being edited is never the one.
-  So a large family can keep a hidden copy although one untried row would beat it: 2,410 bytes
-  against 1,901, where just one of 201 rows had both of the parts that the others were made of.
-- **Which bytes does a remedy take?** Those that the report calls stored: the anchor's text and its
-  dependents' differences. Keys, indexes and spare room in pages don't count. A tie promotes.
-- **Must a promotion re-encode every other row as a difference?** Not one that would then take over
-  half its size. That row is stored whole, and counts at its full size against the promotion.
-  So a hidden copy of 1,763 bytes can be kept where re-encoding the row would take about 1,560.
-- **How hard should it look for small groups?** A review tries 8 rows as new anchors. Where over half
-  of every row is common wording, thousands of products with a few rows each can stay in one family.
-  2,000 products with 8 rows each, imported in no order, take 40% of their size where 14% would do.
-  Finding them all would take another kind of search.
+None.
 
 ## Rules that must always hold
 1. Every row reads back exactly as I stored it.
-2. Reading a row takes at most two stored records.
+2. However rows are regrouped, each reads back exactly, from at most two stored records.
 3. Editing or removing one row never changes another.
 4. When an anchor goes away, the remedy that takes fewer bytes is the one chosen.
 5. A kill, a power cut or a full disk leaves all of a command's change or none of it, so no
@@ -36,10 +22,22 @@
   whole, and can be an anchor. The search goes by samples, so it can miss the best anchor. A larger
   difference that an older build's promotion left is still read, and isn't damage.
 - Of the anchors that are found, a later one only wins over an older if it saves over an eighth.
+- A remedy's bytes are those that the report calls stored: the anchor's text and its dependents'
+  differences. Keys, indexes and spare room in pages don't count. A tie promotes.
+- An anchor with up to 32 dependents has all of them tried for promotion. A larger one has a
+  scattering of 32 tried, and if those lose to the hidden copy, the row nearest to the anchor too.
+  So it can keep a hidden copy that an untried row would beat. The row being edited is never the one.
+- In a promotion, a row whose difference would be over half its size is stored whole, and counts at
+  its full size against the promotion.
 - A row that's stored whole stays whole until it's edited, even if a similar row comes later.
 - An anchor's dependents are reviewed after about half as many changes as there are of them, and
   sooner if the changes are large. Rows that have drifted together get their new anchor then, and
   a hidden copy is weighed against promotion again. So an edit can change how other rows are stored.
+- 2,000 products with 8 shades each, whose rows have 400 bytes of common wording and 240 of their
+  product's own, take at most 20% of their row bytes in a new store. That holds product by product,
+  shade by shade, shuffled, and in an import for each shade.
+- Opening a store regroups nothing. Rows that an older build stored stay as they are until their
+  family is edited.
 - A hidden copy keeps a removed or edited row's old text in the file. It goes with its last
   dependent, if not before.
 - Putting the text that a row already has changes nothing.
@@ -48,13 +46,14 @@
 - An import reports its first bad line. A last line with no line feed is reported as maybe cut off,
   whatever else is wrong with it.
 - An import takes a line that starts with a tab only if it's just what `export` would write: padded
-  base64, of a row that has a line feed. A line with a blank key that is just that is read as base64.
+  base64, of a row that has a line feed. A line with a blank key that has just that form is read
+  as base64.
 - A copy of the folder that's made during a change has one commit's rows, or is reported as damaged.
   A whole earlier copy that's put back is a sound store, and nothing shows that it's old.
 - A journal is only undone if every page is then sound and from one commit. Otherwise the store is
   reported as damaged, and both files are left as they are.
 - A store from before there were ledgers gets one at its next change, and older builds then refuse
-  it. Until then each command reads all of it, and a page from an earlier commit can go unnoticed.
+  it. Until then each command reads all of it, and it can hide a stale page from an earlier commit.
 - The file never shrinks. Freed pages are wiped and used again.
 - Readers share a store, and a writer waits to have it alone. Readers that come later wait for it.
 - A command holds its whole input or output in memory, and prints nothing if it fails.
