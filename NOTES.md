@@ -14,6 +14,9 @@ None.
 7. The report's numbers are true.
 8. An import that ends in the middle of a line changes nothing, and says so.
 9. Whatever `export` prints can be imported, and gives the same rows.
+10. Packing loses, adds and changes no row, even if it's cut short.
+11. Packing never makes a store take more stored bytes or more file bytes, but for the ledger that
+    a store from before ledgers gains.
 
 ## Other rules that a user would notice
 - A key is UTF-8 text that isn't empty, has no ASCII control characters, and doesn't start with a
@@ -29,7 +32,8 @@ None.
   So it can keep a hidden copy that an untried row would beat. The row being edited is never the one.
 - In a promotion, a row whose difference would be over half its size is stored whole, and counts at
   its full size against the promotion.
-- A row that's stored whole stays whole until it's edited, even if a similar row comes later.
+- A row that's stored whole stays whole until it's edited or the store is packed, even if a similar
+  row comes later.
 - An anchor's dependents are reviewed after about half as many changes as there are of them, and
   sooner if the changes are large. Rows that have drifted together get their new anchor then, and
   a hidden copy is weighed against promotion again. So an edit can change how other rows are stored.
@@ -37,7 +41,7 @@ None.
   product's own, take at most 20% of their row bytes in a new store. That holds product by product,
   shade by shade, shuffled, and in an import for each shade.
 - Opening a store regroups nothing. Rows that an older build stored stay as they are until their
-  family is edited.
+  family is edited or the store is packed.
 - A hidden copy keeps a removed or edited row's old text in the file. It goes with its last
   dependent, if not before.
 - Putting the text that a row already has changes nothing.
@@ -54,7 +58,18 @@ None.
   reported as damaged, and both files are left as they are.
 - A store from before there were ledgers gets one at its next change, and older builds then refuse
   it. Until then each command reads all of it, and it can hide a stale page from an earlier commit.
-- The file never shrinks. Freed pages are wiped and used again.
+- Only `pack` shrinks the file, and no other command packs. Freed pages are wiped and used again.
+- `pack` groups the rows just as importing the export into a new store would, so it makes no hidden
+  copy. If that would raise stored bytes or file bytes, every row keeps its grouping, hidden copies
+  included. On a tie, the rows are regrouped.
+- A packed store has no free pages, and packing it again changes no byte. It keeps its permissions.
+- 2,000 products with 8 shades each, keyed from `0-P0000` to `7-P1999`, pack to at most 1,500,000
+  stored bytes in a file of at most 2,500,000, in whatever order they arrived or were edited.
+- `pack` takes at most about twice as long as importing the export into a new store.
+- `pack` refuses a store that `check` would call damaged, and leaves its files as they are.
+- What a command that was cut short left in the folder is gone after the next change, even one that
+  changes no row.
+- The report's `saved on disk` is row bytes less file bytes. A percentage follows only above 0.
 - Readers share a store, and a writer waits to have it alone. Readers that come later wait for it.
 - A command holds its whole input or output in memory, and prints nothing if it fails.
 - A command that exits with 4 or is killed may still have made its whole change.
