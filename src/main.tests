@@ -169,14 +169,19 @@ test "the listing and the report, worked by hand" with scenarios {
       saved bytes                379  (47.3%)
       file bytes              32,768
         free                       0
+      saved on disk          -31,967
 
       """
     expect read_file_bytes("s/pages")?.size == 32_768
 
     _ = output_of("put long", catalog.prose(8, 9000))
     _ = output_of("remove long")
-    expect output_of("report")
-      .ends_with("file bytes              49,152\n  free                  16,384\n")
+    expect output_of("report").ends_with("""
+      file bytes              49,152
+        free                  16,384
+      saved on disk          -48,351
+
+      """)
   })
 }
 

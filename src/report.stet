@@ -93,6 +93,7 @@ fn line(label: Str, number: Int, note: Str = "") -> Text {
 
 pub fn Report.text(self) -> Text {
   saved = @row_bytes - @stored_bytes
+  on_disk = @row_bytes - @file_bytes
   line("rows", @whole_rows + @differences)
     + line("  whole", @whole_rows)
     + line("  differences", @differences)
@@ -102,6 +103,7 @@ pub fn Report.text(self) -> Text {
     + line("saved bytes", saved, percentage(saved, @row_bytes))
     + line("file bytes", @file_bytes)
     + line("  free", @free_bytes)
+    + line("saved on disk", on_disk, if on_disk > 0 { percentage(on_disk, @row_bytes) } else { "" })
 }
 
 // A line for each row: its key, its size, its stored size and its form, with tabs between them.
@@ -131,4 +133,16 @@ test percentage {
   1, 3         => "  (33.3%)"
   9999, 10_000 => "  (99.9%)"
   -1, 200      => "  (-0.5%)"
+}
+
+test "what's saved on disk has a percentage only if it's above 0" {
+  (row_bytes, last_line) = each(
+    (0, "saved on disk          -32,768"),
+    (32_767, "saved on disk               -1"),
+    (32_768, "saved on disk                0"),
+    (32_769, "saved on disk                1  (0.0%)"),
+    (100_000, "saved on disk           67,232  (67.2%)"),
+  )
+
+  expect Report { row_bytes, file_bytes: 32_768, free_bytes: 0 }.text().ends_with("\n{last_line}\n")
 }
