@@ -4,6 +4,8 @@
 // saves the pages' old contents as `journal`, writes the new ones in place, and removes the
 // journal. That removal is the moment at which the change happens: as long as a journal is there,
 // readers take its pages in place of the file's, and the next writer puts them back.
+//
+// A change that shortens the file takes one more step, which `cut` explains.
 import bytes { Bytes }
 import crc
 import io
@@ -267,6 +269,12 @@ pub fn PageFile.write(edit self, number: Size, body: [u8]) {
   if number == @page_count { @page_count += 1 }
 }
 
+// Leaves the file with no pages, so that it can be written afresh.
+pub fn PageFile.clear(edit self) {
+  @changed.clear()
+  @page_count = 0
+}
+
 // Makes the changes durable, and lets the next command have its turn.
 pub fn PageFile.commit(take self) {
   // Nothing is written in place until a journal is saved that has every page it overwrites. It's
@@ -281,11 +289,16 @@ pub fn PageFile.commit(take self) {
       and if @committed.originals.is_empty() { spells_journal(saved, undo) }
   }
 
-  // A writer's journal has the pages as the file has them, before any is overwritten.
+  // A writer's journal has the pages as the file has them, before any is overwritten. Only `cut`
+  // makes another, once they're all on the disk.
   claim before encode_journal(undo) {
-    write_pages never called and every contents: List<u8> {
-      if @committed.originals.is_empty() and io.holds(@file.name, contents) {
-        every number, page in undo.originals { has_page(contents, number, page) }
+    if write_pages called {
+      write_pages returned _ and undo == Journal { page_count: @page_count }
+    } else {
+      every contents: List<u8> {
+        if @committed.originals.is_empty() and io.holds(@file.name, contents) {
+          every number, page in undo.originals { has_page(contents, number, page) }
+        }
       }
     }
   }
@@ -310,8 +323,14 @@ pub fn PageFile.commit(take self) {
     }
   }
 
-  claim io.save.calls.size <= 1
-  claim never uses files except [files.read, io.save, write_pages, io.remove]
+  // A file that gets shorter is cut, but only once the pages that remain are on the disk.
+  claim before cut(folder, _, page_count) {
+    write_pages returned _ and folder == @folder and page_count == @page_count
+  }
+
+  claim if succeeds and @page_count < @committed.page_count { cut returned _ }
+  claim io.save.calls.size <= if @page_count < @committed.page_count { 2 } else { 1 }
+  claim never uses files except [files.read, io.save, write_pages, io.remove, cut]
 
   var journal = Journal { page_count: @committed.page_count }
   for number, page in @changed {
@@ -333,9 +352,30 @@ pub fn PageFile.commit(take self) {
   }
 
   @changed.retain((number, _) => number >= journal.page_count or journal.originals.has(number))
-  if @changed.is_empty() { return }
+  is_shorter = @page_count < journal.page_count
+  if @changed.is_empty() and not is_shorter { return }
 
   io.save(journal_path(@folder), encode_journal(journal))
   write_pages(@file, @changed)
-  io.remove(journal_path(@folder))
+  if is_shorter { cut(@folder, @file, @page_count) } else { io.remove(journal_path(@folder)) }
+}
+
+// Ends a change that leaves fewer pages. Its journal doesn't have those that are cut off, so that's
+// first replaced by one that only has the new size. That is the moment at which the change happens:
+// readers then ignore the rest of the file, and the next writer cuts it if this one couldn't.
+fn cut(folder: Path, file: io.File, page_count: Size) {
+  claim before io.File.resize(_, size) {
+    size == page_count * page_size and any io.save(path, contents, durable) returned _ {
+      path == journal_path(folder) and spells_journal(contents, Journal { page_count }) and durable
+    }
+  }
+
+  claim before io.File.sync(_) { io.File.resize returned _ }
+  claim before io.remove(_, _) { io.File.sync returned _ }
+  claim never uses files except [io.save, io.File.resize, io.File.sync, io.remove]
+
+  io.save(journal_path(folder), encode_journal(Journal { page_count }))
+  file.resize(page_count * page_size)
+  file.sync()
+  io.remove(journal_path(folder))
 }

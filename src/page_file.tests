@@ -68,6 +68,46 @@ test "a change that finds the disk full is undone, and works once there's room" 
   expect initials(:read_only) == "ABC"
 }
 
+// Leaves a store of "abcd" with just these two pages.
+fn shorten_store(first: Str, second: Str) {
+  var pages = open_store(:writable)
+  pages.clear()
+  for number, body in [first, second] { pages.write(number, body) }
+  pages.commit()
+}
+
+fn create_longer_store() {
+  create("store", ["a".bytes, "b".bytes, "c".bytes, "d".bytes])
+}
+
+test "a power cut as the file is shortened leaves all the old pages or just the new ones" {
+  create_longer_store()
+  (first, second) = each(("A", "B"), ("a", "b"))
+  changes = each(0..=30)
+  Disk.power_loss_after = changes
+  var is_done = true
+  shorten_store(first, second) catch _ { is_done = false }
+  expect is_done or changes < 30
+  Disk.restart(each(0..10))
+
+  seen = initials(:read_only)
+  expect seen == first + second or (seen == "abcd" and not is_done)
+  expect initials(:writable) == seen
+  expect not io.exists("store/journal") and initials(:read_only) == seen
+  expect io.read("store/pages").size == seen.size * page_size
+}
+
+test "shortening the file needs room for just the pages that are overwritten" {
+  create_longer_store()
+  Fs.free_bytes = page_size
+  expect shorten_store("A", "B") fails io.Error { reason: :full, .. }
+  expect initials(:read_only) == "abcd"
+
+  Fs.free_bytes = 2 * page_size + 100
+  shorten_store("A", "B")
+  expect initials(:read_only) == "AB"
+}
+
 test "a page that's altered or out of place is damage" {
   create_store()
   good = io.read("store/pages")
