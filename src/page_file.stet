@@ -8,6 +8,7 @@
 // A change that shortens the file takes one more step, which `cut` explains.
 import bytes { Bytes }
 import crc
+import file_changes
 import io
 import ./damage { Damaged }
 
@@ -330,7 +331,17 @@ pub fn PageFile.commit(take self) {
 
   claim if succeeds and @page_count < @committed.page_count { cut returned _ }
   claim io.save.calls.size <= if @page_count < @committed.page_count { 2 } else { 1 }
-  claim never uses files except [files.read, io.save, write_pages, io.remove, cut]
+  claim never uses files except [
+    files.read,
+    file_changes.remove_temps,
+    io.save,
+    write_pages,
+    io.remove,
+    cut,
+  ]
+
+  // A command that was killed as it saved a journal leaves part of one, under a hidden name.
+  _ = file_changes.remove_temps(@folder)
 
   var journal = Journal { page_count: @committed.page_count }
   for number, page in @changed {

@@ -108,6 +108,16 @@ test "shortening the file needs room for just the pages that are overwritten" {
   expect initials(:read_only) == "AB"
 }
 
+test "what a change that was cut short left is gone after the next, even if that changes nothing" {
+  create_longer_store()
+  Disk.power_loss_after = each(0..30)
+  shorten_store("A", "B") catch _ {}
+  Disk.restart(each(0..10))
+
+  open_store(:writable).commit()
+  expect io.list_names("store") == ["pages"]
+}
+
 test "a page that's altered or out of place is damage" {
   create_store()
   good = io.read("store/pages")
