@@ -70,9 +70,13 @@ pub fn open(folder: Path, access: Access) -> Chains {
   Chains { pages, ledger: listed, first_free: header.first_free }
 }
 
-pub fn Chains.commit(take self) {
+fn Chains.write_header_and_ledger(edit self) {
   @pages.write(0, header_body(@ledger, @first_free))
   for at, body in @ledger.bodies() { @pages.write(@page_count() + at, body) }
+}
+
+pub fn Chains.commit(take self) {
+  @write_header_and_ledger()
   (take @pages).commit()
 }
 
@@ -139,9 +143,11 @@ pub fn Chains.free(edit self, first: Size) {
   for number in reverse @pages_of(first) { @free_page(number) }
 }
 
+fn pages_needed(string: [u8]) -> Size { max(string.size.ceil_div(page_room), 1) }
+
 // Replaces a chain's string, and adds or frees pages to fit.
 pub fn Chains.write(edit self, first: Size, string: [u8]) {
-  needed = max(string.size.ceil_div(page_room), 1)
+  needed = pages_needed(string)
   var numbers = @pages_of(first)
   while numbers.size < needed { numbers.push(@add()) }
   for number in reverse numbers[needed..] { @free_page(number) }
@@ -149,4 +155,22 @@ pub fn Chains.write(edit self, first: Size, string: [u8]) {
     next = if i + 1 < needed { numbers[i + 1] } else { no_page }
     @set_link(numbers[i], next, string[i * page_room..].first_items(page_room))
   }
+}
+
+// What `page_count` would be with just these strings.
+pub fn page_count_of(strings: [List<u8>]) -> Size {
+  1 + strings.sum(string => pages_needed(string))
+}
+
+// Leaves the file with just these strings, at pages 1, 2 and so on, and with no free pages.
+pub fn Chains.replace(edit self, strings: [List<u8>]) {
+  @pages.clear()
+  @ledger = Ledger()
+  @first_free = no_page
+  @write_header_and_ledger()
+  for _ in strings { _ = @add() }
+  for at, string in strings { @write(at + 1, string) }
+
+  // The file's size counts the ledger.
+  @write_header_and_ledger()
 }

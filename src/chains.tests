@@ -16,7 +16,7 @@ table Length  | size: Size {
   three_pages | 3 * page_room
 }
 
-type Step = add(Length) | rewrite(which: u8, Length) | free(which: u8) | reopen
+type Step = add(Length) | rewrite(which: u8, Length) | free(which: u8) | close_gaps | reopen
 
 test "chains keep their strings, and each page is in just one chain" (steps: List<Step>) {
   var chains = new_chains(), model = Map<Size, List<u8>>()
@@ -38,6 +38,13 @@ test "chains keep their strings, and each page is in just one chain" (steps: Lis
         first = firsts[Int(which) % firsts.size]
         chains.free(first)
         _ = model.swap_remove(first)
+      }
+      :close_gaps => {
+        strings = model.values()
+        chains.replace(strings)
+        expect chains.free_pages().is_empty() and chains.page_count() == page_count_of(strings)
+        model.clear()
+        for at, string in strings { model[at + 1] = string }
       }
       :reopen => {
         chains.commit()

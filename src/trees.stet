@@ -1,5 +1,7 @@
 // B+ trees of byte strings, which share one file. A tree is known by the page of its root, which
 // never moves. A node is a chain, so one with a long key or value just takes more pages.
+part layout
+
 import bytes { Bytes }
 import leb128
 import ./chains { Chains, page_room }
@@ -55,10 +57,13 @@ fn branch_entry(key: [u8], child: Size) -> Entry {
   Entry { key, value }
 }
 
-// Makes a store of empty trees, whose roots are pages 1, 2 and so on.
-pub fn create(folder: Path, tree_count: Size) {
-  chains.create(folder, List.filled(tree_count, bytes.encode(Node {})))
+fn Entry.child_page(self) -> Size? {
+  var at = 0
+  Size.of(try leb128.read(@value, edit at))
 }
+
+// Makes a store of empty trees, whose roots are pages 1, 2 and so on.
+pub fn create(folder: Path, tree_count: Size) { chains.create(folder, empty_roots(tree_count)) }
 
 pub fn open(folder: Path, access: Access) -> Trees { Trees { chains: chains.open(folder, access) } }
 
@@ -83,9 +88,7 @@ fn Trees.load(edit self, page: Size) {
 
 // Loads a branch's child, and returns its page.
 fn Trees.child(edit self, parent: Size, index: Size) -> Size {
-  var at = 0
-  number = leb128.read(@nodes[parent].entries[index].value, edit at) else fail bad_node(parent)
-  page = Size.of(number) else fail bad_node(parent)
+  page = @nodes[parent].entries[index].child_page() else fail bad_node(parent)
   @load(page)
   if @nodes[page].height != @nodes[parent].height - 1 { fail bad_node(page) }
   page

@@ -76,6 +76,85 @@ test "keys that come in order fill their pages" {
   expect reopened(trees).chains.page_count() == 25 + 3
 }
 
+// Packs the trees, and expects that to keep their entries and to take no more pages.
+fn repacked(take trees: Trees) -> Trees {
+  trees = reopened(trees)
+  entries = [trees.scan(root, ""), trees.scan(2, "")]
+  used = trees.page_count() - trees.chains.free_pages().size
+  trees.replace(trees.packed(2))
+  usage = trees.file_usage()
+  trees = reopened(trees)
+  expect trees.check([root, 2]) succeeds
+  expect [trees.scan(root, ""), trees.scan(2, "")] == entries
+  expect trees.page_count() <= used
+  expect usage == (Fs.files["store/pages"].size, 0)
+
+  file = copy Fs.files["store/pages"]
+  trees.replace(trees.packed(2))
+  trees = reopened(trees)
+  expect Fs.files["store/pages"] == file
+  trees
+}
+
+test "packed trees keep their entries, and go on agreeing with a map" (seed: u8) {
+  var rng = random.new(u64(seed)), trees = new_trees(), model = Map<List<u8>, List<u8>>()
+  for turn in 0..150 {
+    key = long_key(rng.below(120))
+    if rng.below(4) == 0 {
+      _ = model.swap_remove(key)
+      trees.remove(root, key)
+    } else {
+      model[key] = List.filled([0, 5, 300, 2500, 9000][rng.below(5)], u8.wrap(turn))
+      trees.put(root, key, model[key])
+    }
+
+    if turn % 10 == 0 { trees.put(2, key, []) }
+    if turn % 50 == Int(seed) % 50 { trees = repacked(trees) }
+  }
+
+  expect trees.scan(root, "") == sorted_entries(model)
+  for key, value in model { expect trees.get(root, key) == value }
+  expect trees.check([root, 2]) succeeds
+}
+
+test "packing fills the pages of keys that came in no order" {
+  var trees = new_trees()
+  for n in 0..1000 {
+    trees.put(root, (n * 337 % 1000).zero_pad(8), List.filled(89, 0))
+  }
+
+  expect trees.page_count() > 30
+  expect repacked(trees).page_count() == 25 + 3
+}
+
+test "packing leaves no branch with one child, however many leaves there are" {
+  var trees = new_trees()
+  for n in 0..each(0..40) { trees.put(root, "{n.zero_pad(900)}", List.filled(2500, 0)) }
+  _ = repacked(trees)
+}
+
+test "if full leaves would put a long key in a branch, packing only closes the gaps" {
+  var trees = new_trees()
+  trees.put(2, "gap", List.filled(3 * page_room, 0))
+  trees = reopened(trees)
+
+  // Each leaf starts with a short key that would also fit at the end of the leaf before it.
+  for n in 0..6 { trees.put(root, "{n}", List.filled(3000, 0)) }
+  for n in 0..6 {
+    trees.put(root, "{n}", [])
+    trees.put(root, "{n}{"k".repeat(3000)}", [])
+    if n < 5 { trees.put(root, "{n}z", []) }
+  }
+
+  trees.remove(2, "gap")
+  trees = reopened(trees)
+  var refilled = empty_roots(2)
+  add_tree(edit refilled, root, trees.scan(root, ""))
+  expect chains.page_count_of(refilled) > trees.page_count() - trees.chains.free_pages().size
+  expect not trees.chains.free_pages().is_empty()
+  _ = repacked(trees)
+}
+
 test "a branch that points back up is damage" {
   var trees = new_trees()
   circle = Node { height: 1, entries: [branch_entry("", root), branch_entry("m", root)] }
