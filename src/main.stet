@@ -4,16 +4,18 @@ import io
 import system
 import ./damage { Damaged }
 import ./lines { BadLine }
+import ./pack
 import ./page_file { FolderProblem }
 import ./records { Key, Records }
 import ./report
 import ./store
 import ./trees
 
-// The claims on `put` and `remove` cover every change, since no command has another way to make
-// one.
+// The claims on `put`, `remove` and `pack` cover every change, since no command has another way to
+// make one.
 claim never uses trees.Trees.put except [store.put, store.remove]
 claim never uses trees.Trees.remove except [store.put, store.remove]
+claim never uses trees.Trees.replace except [pack.pack]
 
 // Stores rows that are nearly the same as differences from a shared anchor row.
 data Options {
@@ -31,6 +33,7 @@ type Command =
   | list                           // print each row's key, size, stored size and anchor
   | report                         // print how many bytes are saved
   | check                          // read the whole store, and look for damage
+  | pack                           // regroup the rows, and give spare room back
 
 Options is cli.Cli { store as "STORE", command as "COMMAND" }
 
@@ -111,6 +114,7 @@ fn run(folder: Path, command: Command) -> List<u8> {
       store.check(edit opened)
       copy "ok\n".bytes
     })
+    :pack => change(folder, (edit opened) => pack.pack(edit opened).text())
   }
 }
 

@@ -273,6 +273,7 @@ test "a changed or missing byte is found, and is never read as a row" (position:
     if cuts { pages.truncate(at) } else { pages[at] ^= 0x10 }
     write_file("s/pages", pages)
 
+    expect run_command("s pack").exit_code == 3 and read_file_bytes("s/pages") == pages
     expect run_command("s check").exit_code == 3
     exported = run_command("s export")
     expect exported == CommandResult { stdout: rows }
@@ -321,6 +322,7 @@ test "a sound page from an earlier commit is found, and is never read as a row" 
         expect run_command("s check").exit_code == 3
 
         // A later change doesn't make the page pass for a current one.
+        expect run_command("s pack").exit_code == 3
         _ = run_command("s put other row")
         expect run_command("s check").exit_code == 3
       }
@@ -376,6 +378,7 @@ table Change | arguments: Str {
   replace    | "s put spoke1 two"
   remove     | "s remove long"
   nothing    | "s import"
+  pack       | "s pack"
 }
 
 test "a journal is either undone into a sound store, or left with its pages as they were"
@@ -399,12 +402,63 @@ test "a journal is either undone into a sound store, or left with its pages as t
   })
 }
 
+fn leave_free_pages() {
+  _ = output_of("put long", catalog.prose(8, 9000))
+  _ = output_of("remove long")
+}
+
+test "packing gives spare room back, and says how much" with scenarios {
+  with_store(() => {
+    expect output_of("pack")
+      == "packed 0 rows\nstored bytes: 0 before, 0 after\nfile bytes: 32,768 before, 32,768 after\n"
+    about = "Velvet Matte Lipstick. Ingredients: castor oil, candelilla wax, shea butter, mica."
+    rows =
+      "Plum\t{about} Shade: Plum. Store below 25 C.\nRuby\t{about} Shade: Ruby. Store below 25 C.\n"
+    _ = output_of("import", "Leaflet\t{catalog.prose(1, 7900)}\n{rows}")
+    _ = output_of("remove Leaflet")
+    expect output_of("pack") == """
+      packed 2 rows
+      stored bytes: 123 before, 123 after
+      file bytes: 45,056 before, 32,768 after
+
+      """
+    expect output_of("report") == """
+      rows                         2
+        whole                      1
+        differences                1
+      hidden copies                0
+      row bytes                  226
+      stored bytes               123
+      saved bytes                103  (45.5%)
+      file bytes              32,768
+        free                       0
+      saved on disk          -32,542
+
+      """
+    expect read_file_bytes("s/pages")?.size == 32_768
+    expect output_of("export") == rows
+
+    _ = output_of("remove Plum")
+    expect output_of("pack").starts_with("packed 1 row\n")
+    expect run_command("other pack") == refused(2, "other isn't a store, but `init` makes one")
+  })
+}
+
+test "whatever fails as a store is packed, it's as it was or it's packed" with scenarios {
+  with_store(() => {
+    import_hub()
+    leave_free_pages()
+    check_all_or_nothing("s pack", reads: ["s export", "s check", "s list", "s report"])
+  })
+}
+
 table Concurrent | arguments: Str {
   add            | "s put b two"
   replace        | "s put a three"
   remove         | "s remove a"
   import         | "s import in"
   read           | "s export"
+  pack           | "s pack"
 }
 
 test "two commands at once act as if one ran after the other" (
@@ -413,6 +467,7 @@ test "two commands at once act as if one ran after the other" (
 ) with scenarios {
   with_store(() => {
     _ = output_of("put a one")
+    leave_free_pages()
     write_file("in", "a\tfour\nb\tfive\n")
     check_concurrent(first.arguments, second.arguments, reads: ["s export", "s check"])
   })

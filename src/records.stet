@@ -5,7 +5,7 @@ import bytes { Bytes }
 import ./damage { Damaged }
 import ./page_file { Access }
 import ./samples { Sample }
-import ./tables { Tables, Tree }
+import ./tables { Entries, Tables, Tree }
 
 pub type Key = Text where is_key(it)
 
@@ -92,7 +92,7 @@ pub type Records {
   pub readonly contents: ProofOnly<Contents>,
   unused_id: ProofOnly<AnchorId>,
 }
-  claim if @tables.is_faithful { encodes(@tables, @contents, @unused_id) }
+  claim if @tables.is_faithful { encodes(@tables.entries, @contents, @unused_id) }
   claim every pub method {
     if @is_faithful() { (old self).is_faithful() }
   }
@@ -116,6 +116,32 @@ pub fn Records.commit(take self) { (take @tables).commit() }
 
 // The size of the file, and of its free pages.
 pub fn Records.file_usage(self) -> (Int, Int) { @tables.file_usage() }
+
+// With the header, and without the ledger.
+pub fn Records.page_count(self) -> Size { @tables.page_count() }
+
+// All the records at one time, laid out with no room to spare.
+pub type Packed {
+  tables: tables.Packed,
+  pub readonly contents: ProofOnly<Contents>,
+  unused_id: ProofOnly<AnchorId>,
+}
+  claim if @tables.is_faithful { encodes(@tables.entries, @contents, @unused_id) }
+
+pub fn Records.packed(edit self) -> Packed {
+  claim identical(@contents, old @contents)
+  claim if succeeds { identical(result.contents, @contents) }
+
+  Packed { tables: @tables.packed(), contents: @contents, unused_id: @unused_id }
+}
+
+pub fn Records.replace(edit self, packed: Packed) {
+  claim identical(@contents, packed.contents)
+
+  @contents = packed.contents
+  @unused_id = packed.unused_id
+  @tables.replace(packed.tables)
+}
 
 // The number of bytes, and then the bytes. Such keys sort as their ids do, and none starts another.
 fn id_key(id: AnchorId) -> List<u8> {

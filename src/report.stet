@@ -14,6 +14,8 @@ pub data Report {
   free_bytes: Int,        // in pages that are waiting to be used again
 }
 
+pub fn Report.rows(self) -> Int { @whole_rows + @differences }
+
 spec fn text_size(held: Contents, row: Row) -> Int {
   if store.text_in(held, row) is some(text) { text.size } else { 0 }
 }
@@ -94,7 +96,7 @@ fn line(label: Str, number: Int, note: Str = "") -> Text {
 pub fn Report.text(self) -> Text {
   saved = @row_bytes - @stored_bytes
   on_disk = @row_bytes - @file_bytes
-  line("rows", @whole_rows + @differences)
+  line("rows", @rows())
     + line("  whole", @whole_rows)
     + line("  differences", @differences)
     + line("hidden copies", @hidden_copies)

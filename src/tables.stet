@@ -4,7 +4,7 @@
 // should be, and `is_faithful` says that every call so far has succeeded and has agreed with it.
 // The claims about rows have that as their condition. Neither is there when the program runs.
 import ./page_file { Access }
-import ./trees { Entry, Trees }
+import ./trees { Entry, Layout, Trees }
 
 // A tree's position here is part of the file's format.
 pub table Tree {
@@ -18,9 +18,11 @@ pub table Tree {
 
 fn Tree.root(self) -> Size { Int(self) + 1 }
 
+pub type Entries = SpecMap<(Tree, List<u8>), List<u8>>
+
 pub type Tables {
   trees: Trees,
-  pub readonly entries: ProofOnly<SpecMap<(Tree, List<u8>), List<u8>>>,
+  pub readonly entries: ProofOnly<Entries>,
   pub readonly is_faithful: ProofOnly<Bool>,
 }
 
@@ -99,6 +101,35 @@ pub fn Tables.remove(edit self, tree: Tree, key: [u8]) {
   @trees.remove(tree.root(), key)
   @is_faithful = was_faithful
 }
+
+// The trees' entries at one time, laid out with no room to spare.
+pub type Packed {
+  layout: Layout,
+  pub readonly entries: ProofOnly<Entries>,
+  pub readonly is_faithful: ProofOnly<Bool>,
+}
+
+pub fn Tables.packed(edit self) -> Packed {
+  claim identical(@entries, old @entries) and @is_faithful == old @is_faithful
+  claim if succeeds {
+    identical(result.entries, @entries) and result.is_faithful == @is_faithful
+  }
+
+  Packed { layout: @trees.packed(Tree.all.size), entries: @entries, is_faithful: @is_faithful }
+}
+
+pub fn Tables.replace(edit self, packed: Packed) {
+  claim identical(@entries, packed.entries)
+  claim @is_faithful == (old @is_faithful and succeeds and packed.is_faithful)
+
+  @entries = packed.entries
+  was_faithful = replace(edit @is_faithful, proof_only(false))
+  @trees.replace(packed.layout)
+  @is_faithful = proof_only(was_faithful and packed.is_faithful)
+}
+
+// With the header, and without the ledger.
+pub fn Tables.page_count(self) -> Size { @trees.page_count() }
 
 // Fails unless every page is sound, and every tree is in order.
 pub fn Tables.check(edit self) { @trees.check(Tree.all.map(tree => tree.root())) }

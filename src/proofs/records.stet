@@ -2,21 +2,21 @@
 part of records
 
 // The trees' entries are these records, and each dependent is listed under its anchor.
-spec fn encodes(held: Tables, contents: Contents, next_id: AnchorId) -> Bool {
+spec fn encodes(held: Entries, contents: Contents, next_id: AnchorId) -> Bool {
   encodes_rows(held, contents)
     and encodes_anchors(held, contents)
     and lists_dependents(held, contents)
     and (every id: AnchorId { id < next_id or not contents.anchors.has(id) })
-    and if held.entries.get((:counters, next_id_key.bytes)) is some(saved) {
+    and if held.get((:counters, next_id_key.bytes)) is some(saved) {
       bytes.spells(saved, next_id)
     } else {
       next_id == 1
     }
 }
 
-spec fn encodes_rows(held: Tables, contents: Contents) -> Bool {
+spec fn encodes_rows(held: Entries, contents: Contents) -> Bool {
   every key: Key {
-    if held.entries.get((:rows, key.bytes)) is some(saved) {
+    if held.get((:rows, key.bytes)) is some(saved) {
       contents.rows.get(key) is some(row) and bytes.spells(saved, row)
     } else {
       not contents.rows.has(key)
@@ -24,9 +24,9 @@ spec fn encodes_rows(held: Tables, contents: Contents) -> Bool {
   }
 }
 
-spec fn encodes_anchors(held: Tables, contents: Contents) -> Bool {
+spec fn encodes_anchors(held: Entries, contents: Contents) -> Bool {
   every id: AnchorId {
-    if held.entries.get((:anchors, id_bytes(id))) is some(saved) {
+    if held.get((:anchors, id_bytes(id))) is some(saved) {
       contents.anchors.get(id) is some(anchor) and bytes.spells(saved, anchor)
     } else {
       not contents.anchors.has(id)
@@ -34,12 +34,12 @@ spec fn encodes_anchors(held: Tables, contents: Contents) -> Bool {
   }
 }
 
-spec fn lists_dependents(held: Tables, contents: Contents) -> Bool {
+spec fn lists_dependents(held: Entries, contents: Contents) -> Bool {
   (every id: AnchorId, key: Key {
-    held.entries.has((:dependents, listing(id, key))) == contents.depends(key, id)
+    held.has((:dependents, listing(id, key))) == contents.depends(key, id)
   })
     and every listed: List<u8> {
-      if held.entries.has((:dependents, listed)) {
+      if held.has((:dependents, listed)) {
         any id: AnchorId, key: Key { listed == listing(id, key) }
       }
     }

@@ -1,0 +1,28 @@
+// Rewrites a store in as little room as it needs.
+import ./records { Records }
+import ./report { Report }
+import ./store
+
+pub data Packing { before: Report, after: Report }
+
+pub fn pack(edit records: Records) -> Packing {
+  // Packing writes new checksums and indexes, under which damage would look sound.
+  store.check(edit records)
+  before = report.measure(edit records)
+
+  // This leaves out the ledger, which an old store is allowed to gain.
+  page_limit = records.page_count()
+  records.replace(records.packed())
+  if records.page_count() > page_limit { panic("packing adds no page") }
+  Packing { before, after: report.measure(edit records) }
+}
+
+fn line(label: Str, before: Int, after: Int) -> Text {
+  "{label}: {before.with_commas()} before, {after.with_commas()} after\n"
+}
+
+pub fn Packing.text(self) -> Text {
+  "packed {@after.rows().with_noun("row", "rows")}\n"
+    + line("stored bytes", @before.stored_bytes, @after.stored_bytes)
+    + line("file bytes", @before.file_bytes, @after.file_bytes)
+}
