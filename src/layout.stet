@@ -82,5 +82,9 @@ pub fn Trees.replace(edit self, layout: Layout) {
   @chains.replace(layout.strings)
 }
 
+pub fn Trees.clear(edit self, tree_count: Size) {
+  @replace(Layout { strings: empty_roots(tree_count) })
+}
+
 // With the header, and without the ledger.
 pub fn Trees.page_count(self) -> Size { @chains.page_count() }

@@ -1,4 +1,4 @@
-// Rewrites a store in as little room as it needs.
+// Regroups a store's rows, unless that would take more room, and rewrites it tightly.
 import ./records { Records }
 import ./report { Report }
 import ./store
@@ -12,8 +12,16 @@ pub fn pack(edit records: Records) -> Packing {
 
   // This leaves out the ledger, which an old store is allowed to gain.
   page_limit = records.page_count()
+  as_grouped = records.packed()
+  store.regroup(edit records)
   records.replace(records.packed())
-  if records.page_count() > page_limit { panic("packing adds no page") }
+  regrouped = report.measure(edit records)
+  if regrouped.stored_bytes <= before.stored_bytes and records.page_count() <= page_limit {
+    return Packing { before, after: regrouped }
+  }
+
+  records.replace(as_grouped)
+  if records.page_count() > page_limit { panic("the same records need no more pages") }
   Packing { before, after: report.measure(edit records) }
 }
 

@@ -26,7 +26,7 @@ pub fn parse_key(name: [u8]) -> Key? {
   Key.of(copy (try name.utf8()))
 }
 
-// An id is never used twice.
+// An id is never used twice, unless the whole store is cleared.
 pub type AnchorId = Size
 
 // A full text, and the row that it belongs to. One with no owner is a hidden copy. An anchor is
@@ -51,6 +51,10 @@ const next_id_key = "next anchor"
 
 // All the records, as a proof sees them.
 pub spec data Contents { rows: SpecMap<Key, Row>, anchors: SpecMap<AnchorId, Anchor> }
+
+spec fn no_records() -> Contents {
+  Contents { rows: SpecMap<Key, Row>(), anchors: SpecMap<AnchorId, Anchor>() }
+}
 
 pub spec fn Contents.depends(self, key: Key, id: AnchorId) -> Bool {
   @rows.get(key) is some(:difference(anchor_id, _)) and anchor_id == id
@@ -105,9 +109,7 @@ pub fn create(folder: Path) { tables.create(folder) }
 pub fn open(folder: Path, access: Access) -> Records {
   Records {
     tables: tables.open(folder, access),
-    contents: proof_only(
-      Contents { rows: SpecMap<Key, Row>(), anchors: SpecMap<AnchorId, Anchor>() }
-    ),
+    contents: proof_only(no_records()),
     unused_id: proof_only(1),
   }
 }
@@ -119,6 +121,15 @@ pub fn Records.file_usage(self) -> (Int, Int) { @tables.file_usage() }
 
 // With the header, and without the ledger.
 pub fn Records.page_count(self) -> Size { @tables.page_count() }
+
+// Leaves the store as a new one is.
+pub fn Records.clear(edit self) {
+  claim @contents.rows.is_empty() and @contents.anchors.is_empty()
+
+  @contents = proof_only(no_records())
+  @unused_id = proof_only(1)
+  @tables.clear()
+}
 
 // All the records at one time, laid out with no room to spare.
 pub type Packed {

@@ -127,6 +127,13 @@ pub fn remove(edit records: Records, key: Key) -> Outcome? {
   settle(edit records, left, key)
 }
 
+// Stores every row again, just as importing the export into a new store would.
+pub fn regroup(edit records: Records) {
+  rows = records.all_rows().map(((key, row)) => (key, text_of(edit records, row)))
+  records.clear()
+  for (key, text) in rows { _ = put(edit records, key, text) }
+}
+
 // An anchor that a row has left, and that other rows still need.
 data Left { id: AnchorId, has_lost_owner: Bool }
 

@@ -102,6 +102,16 @@ pub fn Tables.remove(edit self, tree: Tree, key: [u8]) {
   @is_faithful = was_faithful
 }
 
+pub fn Tables.clear(edit self) {
+  claim @entries.is_empty()
+  claim @is_faithful == (old @is_faithful and succeeds)
+
+  @entries = proof_only(Entries())
+  was_faithful = replace(edit @is_faithful, proof_only(false))
+  @trees.clear(Tree.all.size)
+  @is_faithful = was_faithful
+}
+
 // The trees' entries at one time, laid out with no room to spare.
 pub type Packed {
   layout: Layout,
