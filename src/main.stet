@@ -114,7 +114,7 @@ fn run(folder: Path, command: Command) -> List<u8> {
       store.check(edit opened)
       copy "ok\n".bytes
     })
-    :pack => change(folder, (edit opened) => pack.pack(edit opened).text())
+    :pack => pack.pack_store(folder).text().into_bytes()
   }
 }
 

@@ -1,9 +1,24 @@
 // Regroups a store's rows, unless that would take more room, and rewrites it tightly.
+import ./page_file
+import ./records as records_file
 import ./records { Records }
 import ./report { Report }
 import ./store
 
 pub data Packing { before: Report, after: Report }
+
+pub fn pack_store(folder: Path) -> Packing {
+  // Opening a store to change it undoes any journal, and a damaged one has to be left as it is.
+  if page_file.has_journal(folder) {
+    var unchanged = records_file.open(folder, :read_only)
+    store.check(edit unchanged)
+  }
+
+  var records = records_file.open(folder, :writable)
+  packing = pack(edit records)
+  records.commit()
+  packing
+}
 
 pub fn pack(edit records: Records) -> Packing {
   // Packing writes new checksums and indexes, under which damage would look sound.

@@ -3,7 +3,6 @@ import random
 import system { FakeDisk }
 import ./catalog
 import ./damage { Damaged }
-import ./records as records_file
 import ./records { Key }
 
 with Fs, Disk, FileInfo, FileControl = FakeDisk.new()
@@ -41,13 +40,6 @@ fn look_at(folder: Path) -> Seen {
     listing: report.listing(edit records),
     report: report.measure(edit records),
   }
-}
-
-fn pack_store(folder: Path) -> Packing {
-  var records = records_file.open(folder, :writable)
-  packing = pack(edit records)
-  records.commit()
-  packing
 }
 
 // Packs the store, expects every rule of packing to hold, and returns what it's then like.
@@ -115,12 +107,24 @@ test "if regrouping would raise the file bytes, the rows keep their grouping" {
   expect fresh.file_bytes > before.report.file_bytes
 }
 
-test "records that disagree are refused, though every row can be read" {
+test "records that disagree are refused, and the files are left as they are" {
   new_store("store", [("a", "one")])
   change("store", (edit records) => records.set_countdown(9, 1))
-  file = copy Fs.files["store/pages"]
+  if each(false, true) {
+    // This change has room for its journal, but not for its new pages.
+    Fs.free_bytes = 60_000
+    expect put_all("store", [("huge", catalog.prose(1, 100_000))]) fails io.Error {
+      reason: :full,
+      ..,
+    }
+
+    Fs.free_bytes = 1_000_000
+    expect io.exists("store/journal")
+  }
+
+  files = copy Fs.files
   expect pack_store("store") fails Damaged { .. }
-  expect Fs.files["store/pages"] == file
+  expect Fs.files == files
 }
 
 fn any_text(edit rng: random.Rng) -> Text {

@@ -51,6 +51,8 @@ fn sealed(number: Size, body: [u8]) -> List<u8> {
 
 fn journal_path(folder: Path) -> Path { "{folder}/journal" }
 
+pub fn has_journal(folder: Path) -> Bool { io.exists(journal_path(folder)) }
+
 // The next command accepts these bytes, and reads them as this journal.
 spec fn spells_journal(saved: [u8], journal: Journal) -> Bool {
   end = saved.size - checksum_size
@@ -116,9 +118,7 @@ pub fn create(folder: Path, bodies: [List<u8>]) {
   _lock = io.lock("{folder}/")
 
   // A journal that has lost its file would be rolled back into the new one.
-  if io.exists("{folder}/pages") or io.exists(journal_path(folder)) {
-    fail FolderProblem.already_a_store
-  }
+  if io.exists("{folder}/pages") or has_journal(folder) { fail FolderProblem.already_a_store }
 
   var contents = List<u8>()
   for number, body in bodies { contents.append(sealed(number, body)) }
