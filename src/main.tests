@@ -452,6 +452,17 @@ test "whatever fails as a store is packed, it's as it was or it's packed" with s
   })
 }
 
+test "whatever fails as packing regroups the rows, none is lost" with scenarios {
+  with_store(() => {
+    text = catalog.prose(1, 900)
+    _ = output_of("put b", text[..300])
+    _ = output_of("put a", text)
+    leave_free_pages()
+    check_all_or_nothing("s pack", reads: ["s export", "s check", "s list", "s report"])
+    expect output_of("list").ends_with("differs from row a\n")
+  })
+}
+
 table Concurrent | arguments: Str {
   add            | "s put b two"
   replace        | "s put a three"

@@ -1,3 +1,5 @@
+import bytes { Bytes }
+import file_details
 import io
 import random
 import system { FakeDisk }
@@ -125,6 +127,41 @@ test "records that disagree are refused, and the files are left as they are" {
   files = copy Fs.files
   expect pack_store("store") fails Damaged { .. }
   expect Fs.files == files
+}
+
+test "a packed store has the permissions that it had" {
+  new_store("store", [("a", "one"), ("long", catalog.prose(8, 9000))])
+  remove_row("long")
+  file_details.chmod("store/pages", 0o640)
+  expect packed().report.file_bytes == 32_768
+  expect (try file_details.metadata("store/pages", false)).mode % 0o1000 == 0o640
+}
+
+data FirstHeader { page_count: Size, first_free: Size }
+FirstHeader is Bytes
+
+// Makes a small store what it would have been before there were ledgers.
+fn drop_ledger() {
+  file = io.read("store/pages")
+  var bodies = file.chunks(page_file.page_size).map(page => copy page[..page_file.body_size])
+  _ = bodies.pop()
+  bodies[0] =
+    "rowdiff 1\n".bytes + bytes.encode(FirstHeader { page_count: bodies.size, first_free: 0 })
+  io.remove("store/pages")
+  page_file.create("store", bodies)
+}
+
+test "a store from before there were ledgers is regrouped, though its ledger adds a page" {
+  text = catalog.prose(1, 900)
+  new_store("store", [("b", text[..300]), ("a", text)])
+  drop_ledger()
+  expect pack_store("store").text() == """
+    packed 2 rows
+    stored bytes: 1,200 before, 904 after
+    file bytes: 28,672 before, 32,768 after
+
+    """
+  expect packed().rows == [("a", text), ("b", text[..300])]
 }
 
 fn any_text(edit rng: random.Rng) -> Text {
