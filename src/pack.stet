@@ -8,6 +8,9 @@ import ./store
 pub data Packing { before: Report, after: Report }
 
 pub fn pack_store(folder: Path) -> Packing {
+  // Nothing is saved unless the store was found sound, and was packed.
+  claim before Records.commit(_) { pack returned _ }
+
   // Opening a store to change it undoes any journal, and a damaged one has to be left as it is.
   if page_file.has_journal(folder) {
     var unchanged = records_file.open(folder, :read_only)
@@ -21,7 +24,25 @@ pub fn pack_store(folder: Path) -> Packing {
 }
 
 pub fn pack(edit records: Records) -> Packing {
+  spec was = old records.contents
+
+  // No row is lost, added or changed, and the store is still one that `put` and `remove` cover.
+  claim if succeeds and records.is_faithful() {
+    store.has_same_rows(was, records.contents)
+      and (if store.is_sound(was) { store.is_sound(records.contents) })
+      and if store.is_lean(was) { store.is_lean(records.contents) }
+  }
+
+  // The stored bytes don't go up, and are reported truly.
+  claim if succeeds and records.is_faithful() {
+    store.stored_bytes(records.contents) <= store.stored_bytes(was)
+      and report.is_true_of(result.before, was)
+      and report.is_true_of(result.after, records.contents)
+  }
+
   // Packing writes new checksums and indexes, under which damage would look sound.
+  claim before Records.packed(_) { store.check returned _ }
+
   store.check(edit records)
   before = report.measure(edit records)
 

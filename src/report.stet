@@ -21,7 +21,7 @@ spec fn text_size(held: Contents, row: Row) -> Int {
 }
 
 // Every number but the file's two is true of these records.
-spec fn is_true_of(report: Report, held: Contents) -> Bool {
+pub spec fn is_true_of(report: Report, held: Contents) -> Bool {
   rows = held.rows.entry_list()
   report.whole_rows == rows.sum(entry => Int(entry.value is :whole(_)))
     and report.differences == rows.sum(entry => Int(entry.value is not :whole(_)))
@@ -34,6 +34,8 @@ spec fn is_true_of(report: Report, held: Contents) -> Bool {
 pub fn measure(edit records: Records) -> Report {
   spec held = old records.contents
   claim if succeeds and records.is_faithful() { is_true_of(result, held) }
+  claim identical(records.contents, held)
+  claim if records.is_faithful() { (old records).is_faithful() }
 
   (file_bytes, free_bytes) = records.file_usage()
   var report = Report { file_bytes, free_bytes }

@@ -12,7 +12,7 @@ pub spec fn text_in(held: Contents, row: Row) -> List<u8>? {
 }
 
 // No row is stranded: each can be read, and one that's whole owns its anchor.
-spec fn is_sound(held: Contents) -> Bool {
+pub spec fn is_sound(held: Contents) -> Bool {
   every key: Key {
     if held.rows.get(key) is some(row) {
       text_at(held, key) is not none
@@ -22,7 +22,7 @@ spec fn is_sound(held: Contents) -> Bool {
 }
 
 // No difference takes more than half the size of its row.
-spec fn is_lean(held: Contents) -> Bool {
+pub spec fn is_lean(held: Contents) -> Bool {
   every key: Key {
     if held.rows.get(key) is some(:difference(_, changes)) {
       text_at(held, key) is some(text) and 2 * changes.size <= text.size
@@ -73,6 +73,13 @@ spec fn keeps_rows(before: Contents, after: Contents, edited: Key?) -> Bool {
   is_sound(after)
     and (every key: Key { key == edited or text_at(after, key) == text_at(before, key) })
     and if is_lean(before) { is_lean(after) }
+}
+
+// No row is lost, added or changed.
+pub spec fn has_same_rows(before: Contents, after: Contents) -> Bool {
+  every key: Key {
+    after.rows.has(key) == before.rows.has(key) and text_at(after, key) == text_at(before, key)
+  }
 }
 
 // A new store is sound and lean, so `put` and `remove` keep it so for good.

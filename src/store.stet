@@ -12,6 +12,7 @@ pub fn get(edit records: Records, key: Key) -> List<u8>? {
   // A row comes from at most two stored records.
   claim Trees.get.calls.size <= 2 and Trees.scan never called
   claim identical(records.contents, old records.contents)
+  claim if records.is_faithful() { (old records).is_faithful() }
   claim if succeeds and records.is_faithful() { result == text_at(records.contents, key) }
 
   row = try records.row(key)
@@ -20,6 +21,7 @@ pub fn get(edit records: Records, key: Key) -> List<u8>? {
 
 pub fn text_of(edit records: Records, row: Row) -> List<u8> {
   claim identical(records.contents, old records.contents)
+  claim if records.is_faithful() { (old records).is_faithful() }
   claim if succeeds and records.is_faithful() { text_in(records.contents, row) == result }
 
   anchor = records.anchor(row.anchor_id())
@@ -31,6 +33,9 @@ pub fn text_of(edit records: Records, row: Row) -> List<u8> {
 
 // Fails unless the records agree with each other, and every row can be read.
 pub fn check(edit records: Records) {
+  claim identical(records.contents, old records.contents)
+  claim if records.is_faithful() { (old records).is_faithful() }
+
   records.check()
   for (_, row) in records.all_rows() { _ = text_of(edit records, row) }
 }
@@ -66,6 +71,7 @@ pub fn put(edit records: Records, key: Key, text: [u8]) -> Outcome {
   }
 
   claim if succeeds and result.weighing is some(weighing) { is_weighed(weighing) }
+  claim if records.is_faithful() { (old records).is_faithful() }
 
   if get(edit records, key) == text { return Outcome {} }
   left = if records.remove_row(key) is some(row) { leave_anchor(edit records, row) } else { none }
@@ -127,11 +133,62 @@ pub fn remove(edit records: Records, key: Key) -> Outcome? {
   settle(edit records, left, key)
 }
 
+// Each row's key and text, in the order of their keys.
+fn all_texts(edit records: Records) -> List<(Key, List<u8>)> {
+  spec held = old records.contents
+  claim if records.is_faithful() { (old records).is_faithful() }
+  claim if succeeds and records.is_faithful() {
+    (every pair in result { text_at(held, pair.0) == pair.1 }) and every key: Key {
+      held.rows.has(key) == any pair in result { pair.0 == key }
+    }
+  }
+
+  var texts = List<(Key, List<u8>)>()
+  rows = records.all_rows()
+  spec listed = records
+  for done, (key, row) in rows {
+    invariant identical(records.contents, held) and texts.size == done
+    invariant if records.is_faithful() {
+      listed.is_faithful() and every at in 0..done {
+        texts[at].0 == rows[at].0 and text_in(held, rows[at].1) == texts[at].1
+      }
+    }
+
+    texts.push((key, text_of(edit records, row)))
+  }
+
+  texts
+}
+
 // Stores every row again, just as importing the export into a new store would.
 pub fn regroup(edit records: Records) {
-  rows = records.all_rows().map(((key, row)) => (key, text_of(edit records, row)))
+  claim if records.is_faithful() { (old records).is_faithful() }
+  claim if succeeds and records.is_faithful() {
+    has_same_rows(old records.contents, records.contents)
+      and is_sound(records.contents)
+      and is_lean(records.contents)
+  }
+
+  rows = all_texts(edit records)
+  spec listed = records
   records.clear()
-  for (key, text) in rows { _ = put(edit records, key, text) }
+  for done, (key, text) in rows {
+    invariant if records.is_faithful() {
+      listed.is_faithful()
+        and is_sound(records.contents)
+        and is_lean(records.contents)
+        and every name: Key {
+          text_at(records.contents, name)
+            == if rows[..done].any(pair => pair.0 == name) {
+              text_at(old records.contents, name)
+            } else {
+              none
+            }
+        }
+    }
+
+    _ = put(edit records, key, text)
+  }
 }
 
 // An anchor that a row has left, and that other rows still need.
