@@ -42,6 +42,7 @@ pub fn pack(edit records: Records) -> Packing {
 
   // Packing writes new checksums and indexes, under which damage would look sound.
   claim before Records.packed(_) { store.check returned _ }
+  claim if succeeds { store.check returned _ }
 
   store.check(edit records)
   before = report.measure(edit records)
