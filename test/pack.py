@@ -1,5 +1,5 @@
 #!/usr/bin/env python3
-"""Packs a large catalog with the built program: for its bytes, its time, kills and other writers."""
+"""Packs a large catalog with the built program: for bytes, time, kills and other writers."""
 import os
 import random
 import shutil
@@ -39,10 +39,12 @@ def new_store(store, *imports):
 
 
 def processor_seconds(work):
-    before = os.times()
+    def so_far():
+        return os.times().children_user + os.times().children_system
+
+    before = so_far()
     work()
-    after = os.times()
-    return after.children_user + after.children_system - before.children_user - before.children_system
+    return so_far() - before
 
 
 def products(count, formula):
