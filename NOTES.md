@@ -1,7 +1,9 @@
 # Notes
 
 ## Open questions about the spec
-None.
+- Can a spreadsheet's last cell itself end in a carriage return? Saved with plain line feeds, that
+  line can't be told from one with a Windows ending, so the row loses that byte. Saved with Windows
+  endings, it keeps it, since just one is dropped. That's the one exception to rule 12.
 
 ## Rules that must always hold
 1. Every row reads back exactly as I stored it.
@@ -17,6 +19,8 @@ None.
 10. Packing loses, adds and changes no row, even if it's cut short.
 11. Packing never makes a store take more stored bytes or more file bytes, but for the ledger that
     a store from before ledgers gains.
+12. A spreadsheet gives the same rows whether it was saved with Windows line endings or with plain
+    line feeds.
 
 ## Other rules that a user would notice
 - A key is UTF-8 text that isn't empty, has no ASCII control characters, and doesn't start with a
@@ -45,13 +49,17 @@ None.
 - A hidden copy keeps a removed or edited row's old text in the file. It goes with its last
   dependent, if not before.
 - Putting the text that a row already has changes nothing.
-- In an import, a later line for the same key wins, a carriage return is part of its row, and a
-  blank line is an error. A leading byte-order mark is dropped, and input with nothing else has 0 rows.
+- In an import, a later line for the same key wins, and a line with nothing but its ending is an
+  error. A leading byte-order mark is dropped, and input with nothing else has 0 rows.
+- Each line of an import ends in a line feed, or in a carriage return and a line feed. Any other
+  carriage return is part of its line, and doesn't end it.
+- `export` ends a line with a carriage return and a line feed if the line itself ends in a carriage
+  return, so that rule 9 holds for that row. Every other line ends in a plain line feed.
 - An import reports its first bad line. A last line with no line feed is reported as maybe cut off,
   whatever else is wrong with it.
-- An import takes a line that starts with a tab only if it's just what `export` would write: padded
-  base64, of a row that has a line feed. A line with a blank key that has just that form is read
-  as base64.
+- An import takes a line that starts with a tab only if, but for its ending, it's just what
+  `export` would write: padded base64, of a row that has a line feed. A line with a blank key that
+  has just that form is read as base64.
 - A copy of the folder that's made during a change has one commit's rows, or is reported as damaged.
   A whole earlier copy that's put back is a sound store, and nothing shows that it's old.
 - A journal is only undone if every page is then sound and from one commit. Otherwise the store is
