@@ -4,7 +4,8 @@
 //     <tab> KEY <tab> ROW in base64      for a row with a line feed in it
 //
 // Nothing is escaped, so backslashes, tabs and carriage returns in a row stand for themselves.
-// The last line ends in a line feed too, or input that was cut off would pass for a shorter row.
+// A line's ending is a line feed, along with one carriage return if that comes just before it.
+// The last line has an ending too, or input that was cut off would pass for a shorter row.
 import codec
 import ./records { Key }
 
@@ -25,8 +26,17 @@ pub fn write(edit out: List<u8>, key: Key, text: [u8]) {
   } else {
     out.extend("{key}\t")
     out.extend(text)
+
+    // Before a plain line feed, the row's own carriage return would be read as part of the ending.
+    if text.ends_with("\r") { out.push('\r') }
     out.push('\n')
   }
+}
+
+// Returns the first line without its ending, and the input after it, or none if it has no ending.
+fn cut_line(input: [u8]) -> ([u8], [u8])? {
+  (line, after) = input.cut('\n')
+  (line.strip_suffix("\r") else line, try after)
 }
 
 fn parse_line(line: [u8]) -> Line {
@@ -57,7 +67,7 @@ pub fn parse(input: [u8]) -> List<Line> {
     invariant if rest.is_empty() { is_finished(input) } else { rest.last() == input.last() }
 
     number = parsed.size + 1
-    (line, some(after)) = rest.cut('\n') else fail BadLine { number, problem: :cut_off }
+    (line, after) = cut_line(rest) else fail BadLine { number, problem: :cut_off }
     parsed.push(parse_line(line) catch problem { fail BadLine { number, problem } })
     rest = after
   }

@@ -79,6 +79,41 @@ test "an import that ends in the middle of a line changes nothing, and says so" 
   })
 }
 
+test "an import takes Windows line endings" with scenarios {
+  with_store(() => {
+    write_file(
+      "sheet.tsv",
+      "\u{feff}Coral\tCoral lipstick.\r\nRuby\tRuby lipstick.\t3.5 g\r\nBlank\t\r\n",
+    )
+    expect output_of("import sheet.tsv") == "imported 3 rows\n"
+    expect output_of("get Coral") == "Coral lipstick."
+    expect output_of("import", "Sand\tSand blush.\n\tNote\tYQpi\r\nPlum\tPlum\rtint.\r\n")
+      == "imported 3 rows\n"
+    expect output_of("get Note") == "a\nb"
+
+    expect run_command("s import", "Coral\tCoral balm.\r\n\r\nNude\tNude tint.\r\n")
+      == refused(2, "line 2: expected a key, a tab and a row")
+    expect run_command("s import", "Coral\tCoral balm.\r\nNude\tNude tint.\r") == cut_off_at(2)
+    expect output_of("export")
+      == "Blank\t\nCoral\tCoral lipstick.\n\tNote\tYQpi\n"
+        + "Plum\tPlum\rtint.\nRuby\tRuby lipstick.\t3.5 g\nSand\tSand blush.\n"
+  })
+}
+
+test "a row keeps its last carriage return until its sheet is imported again" with scenarios {
+  with_store(() => {
+    _ = output_of("put Coral", "Coral lipstick.\r")
+    exported = output_of("export")
+    expect exported == "Coral\tCoral lipstick.\r\r\n"
+    _ = output_of("import", exported)
+    _ = output_of("pack")
+    expect output_of("get Coral") == "Coral lipstick.\r"
+
+    _ = output_of("import", "Coral\tCoral lipstick.\r\n")
+    expect output_of("get Coral") == "Coral lipstick."
+  })
+}
+
 test "each kind of failure has its exit code" with scenarios {
   with_store(() => {
     expect run_command("s frobnicate").exit_code == 2
