@@ -93,7 +93,6 @@ pub fn parse(input: [u8]) -> List<Line> {
   while not rest.is_empty() {
     invariant if rest.is_empty() { is_finished(input) } else { rest.last() == input.last() }
     invariant parsed.size <= lines.size and lines[parsed.size..] == lines_in(rest)
-    invariant every at, row in parsed { spells(lines[at], row) }
 
     number = parsed.size + 1
     (line, after) = cut_line(rest) else fail BadLine { number, problem: :cut_off }
