@@ -76,6 +76,12 @@ run("readme", "init")
 numbers = load("readme", {}, list(catalog.rows(420).items()))
 assert numbers["stored bytes"] <= 4_258_175, numbers
 
+# The same catalog, as a spreadsheet saves it on Windows.
+exported = run("readme", "export")
+run("windows", "init")
+run("windows", "import", input="\ufeff".encode() + exported.replace(b"\n", b"\r\n"))
+assert run("windows", "export") == exported
+
 # One anchor has every row, and they're then pulled away in order, its own first.
 run("family", "init")
 rows = {}
