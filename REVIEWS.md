@@ -82,3 +82,65 @@ Each of these was reproduced. All but the last two are gaps that README.md or NO
   nothing is escaped, but the ticket's lists come from spreadsheets.
 - **Under 4,096 stray bytes at the end of `pages` go unnoticed.** With 100, `check` says `ok`, file
   bytes are reported 100 too low, and `pack` left them there.
+
+## 2027-01-09, a second review, of 1339116
+Two more bugs were found. Neither loses or changes a row. The code is the same as in the review
+above, so its bugs are still open, and this one looked elsewhere.
+
+**Tried on the built program, with nothing wrong:**
+- Three importers, a packer, two readers and `cp -r`, all at once on one store: 1,117 finished
+  changes and 229 kills. Each export and copy had whole imports only, and no export lacked a
+  finished one.
+- Stores from three older builds, one from before ledgers, each left with a killed import's journal.
+- A commit that's stopped by a file size limit. Ctrl-C, TERM and HUP during an import.
+- Two rows of 2.2 GB, through a promotion. A million tiny rows, rows of 500 KB, and fixed-width
+  rows. `pack` took under twice an import's time for each catalog that was timed.
+- NOTES.md's 20% for 2,000 products, with 8 wordings, 5 layouts and 3 orders. The worst was 16.5%.
+- Keys, rows and stores that look like options or commands, a closed standard input, a linked input
+  file, and a store among other files whose names resemble its own.
+
+### Bugs, worst first
+
+**1. Editing a catalog in the order of its keys takes minutes, and in reverse it takes seconds.**
+Every 40th row here is the standard formula, and the others each vary a few ingredients.
+```sh
+python3 - > catalog.tsv <<'END'        # 100,000 rows, 76 MB
+import random; random.seed(1)
+for i in range(100000):
+    cells = [f"ingredient {j}: " + ("standard" if i % 40 == 0 or random.random() < .8
+             else f"{random.randrange(10**5)} mg") for j in range(30)]
+    print(f"{i:06}\t" + "; ".join(cells) + f"; sku {i:06}")
+END
+rowdiff s init; rowdiff s import catalog.tsv; cp -r s r   # 5 s
+sed 's/\t.*/\tDiscontinued./' catalog.tsv > edit.tsv
+tac edit.tsv | rowdiff r import        # 2 s
+rowdiff s import edit.tsv              # 140 s
+```
+- *Right:* seconds in either order, since both give the same rows. README.md's catalog of this size
+  imports in under 10 s. Key order is the usual one, since `export` prints it.
+- *Seen:* 140 s, while any other command has to wait. Three other seeds took 134 s to 146 s.
+- A small edit shows it too: `sed 's/\t/\tNew! /'` took 98 s, against 9 s in reverse.
+- With the standard formula in every 24th, 48th or 100th row, it took about 80 s. In every 8th,
+  16th or 64th, it took 16 s to 28 s, and in the first row alone, 14 s.
+
+**2. A reader goes ahead of a writer that was already waiting, if an earlier reader is waiting too.**
+```sh
+seq 300000 | sed 's/.*/&\tVelvet Matte Lipstick, shade &/' > big.tsv
+rowdiff t init; rowdiff t put Ruby old
+rowdiff t import big.tsv & sleep 0.7   # it takes about 4 s, and the next three wait for it
+rowdiff t get Ruby > /dev/null & sleep 0.3
+rowdiff t put Ruby new & sleep 0.3
+rowdiff t get Ruby                     # old
+```
+- *Right:* `new`. NOTES.md says that readers that come later than a writer wait for it, and
+  README.md lists as tested that a writer waits for no reader that came after it.
+- *Seen:* `old`, in 10 runs of 10. Without the first `get`, it's `new`. The `put` does land after.
+
+### For the owner to decide
+Each of these was reproduced, and no document mentions it.
+- **Waiting writers aren't served in order.** Three `put`s of one key were started 0.3 s apart,
+  behind an import. All succeeded, and in 4 runs of 10 the row ended as the second one's text.
+- **A snapshot made with hard links (`cp -al`) isn't a backup,** since it changes with the store.
+  The two folders don't wait for each other either: a `put` in one made an import in the other
+  fail with `s is damaged`, though `check` then said `ok`.
+- **A store can't be named as `s/.`,** which is refused as an invalid path. `.` and `s/./` work.
