@@ -1,3 +1,4 @@
+import file_details
 import io
 import system { FakeDisk }
 import tasks
@@ -66,6 +67,16 @@ test "a change that finds the disk full is undone, and works once there's room" 
   Fs.free_bytes = 1_000_000
   change_store()
   expect initials(:read_only) == "ABC"
+}
+
+test "a private store's journal is private" {
+  create_store()
+  file_details.chmod("store/pages", 0o600)
+
+  // There's room for the journal, but not for the new page.
+  Fs.free_bytes = 2 * page_size + 1000
+  expect change_store() fails io.Error { reason: :full, .. }
+  expect file_details.metadata("store/journal", false)?.mode == 0o600
 }
 
 // Leaves a store of "abcd" with just these two pages.
