@@ -1,4 +1,8 @@
 // These tests run the real main on a simulated machine.
+import file_details
+import io
+import sim
+import unix { Metadata }
 import server/scenarios {
   CommandResult, check_all_or_nothing, check_concurrent, main_host, read_file_bytes, run_command,
   start_command, write_file,
@@ -516,5 +520,65 @@ test "two commands at once act as if one ran after the other" (
     leave_free_pages()
     write_file("in", "a\tfour\nb\tfive\n")
     check_concurrent(first.arguments, second.arguments, reads: ["s export", "s check"])
+  })
+}
+
+fn files_in(folder: Str) -> Map<Text, List<u8>> {
+  var files = main_host().edit_disk(disk => copy disk.files)
+  files.retain((path, _) => path.starts_with("{folder}/"))
+  files
+}
+
+// No command in these tests makes this many file operations.
+const max_operations = 400
+
+// Runs a command, and calls `meanwhile` just before the file operation with this number. Returns
+// none if the command has fewer.
+fn run_paused(arguments: Str, operation: Size, meanwhile: concurrent fn()) -> CommandResult? {
+  expect operation < max_operations
+  (ran, paused) =
+    sim.pause_at_file_operation(operation, 1m, () => run_command(arguments), _ => meanwhile())
+  if paused is none { none } else { ran }
+}
+
+fn metadata_of(path: Str) -> Metadata? {
+  main_host().edit_disk((edit disk) => {
+    with Fs, Disk, FileInfo, FileControl = edit disk {
+      file_details.metadata(system.any_path(path), true) catch e { panic("{e}") }
+    }
+  })
+}
+
+fn set_permissions(mode: Int, group: Int) {
+  main_host().edit_disk((edit disk) => {
+    with Fs, Disk, FileInfo, FileControl = edit disk {
+      folder = io.Folder.open_to_edit("s") catch e { panic("{e}") }
+      file_details.set_metadata(folder, "pages", mode: mode, group: group) catch e { panic("{e}") }
+    }
+  })
+}
+
+fn expect_none_more_open_than_pages() {
+  pages = metadata_of("s/pages") else panic("init makes it")
+  for path, _ in files_in("s") {
+    file = metadata_of(path) else panic("it was listed")
+    expect file.mode & ~pages.mode == 0
+    expect (file.user, file.group) == (pages.user, pages.group)
+  }
+}
+
+test "at no point in a change is any file more open than the pages" with scenarios {
+  (made, mode, umask) = (each(Change.all), each(0o600, 0o660), each(0, 0o022))
+  with_store(() => {
+    _ = history()
+    pages = read_file_bytes("s/pages") else panic("init makes it")
+    main_host().edit_disk((edit disk) => disk.default_umask = umask)
+    set_permissions(mode, group: 50)
+    for operation in 1..=max_operations {
+      write_file("s/pages", pages)
+      ran = run_paused(made.arguments, operation, () => expect_none_more_open_than_pages())
+        else break
+      expect ran.exit_code == 0
+    }
   })
 }
