@@ -21,6 +21,7 @@
     a store from before ledgers gains.
 12. A spreadsheet gives the same rows whether it was saved with Windows line endings or with plain
     line feeds.
+13. A command never writes a row where it's more open than `pages`.
 
 ## Other rules that a user would notice
 - A key is UTF-8 text that isn't empty, has no ASCII control characters, and doesn't start with a

@@ -51,6 +51,9 @@ fn sealed(number: Size, body: [u8]) -> List<u8> {
 
 fn journal_path(folder: Path) -> Path { "{folder}/journal" }
 
+// A journal has this name until all of it is on the disk.
+fn draft_path(folder: Path) -> Path { "{folder}/.journal.new" }
+
 pub fn has_journal(folder: Path) -> Bool { io.exists(journal_path(folder)) }
 
 // The next command accepts these bytes, and reads them as this journal.
@@ -110,6 +113,20 @@ fn read_journal(folder: Path) -> Journal? {
 
   saved = io.read(journal_path(folder)) catch io.Error { reason: :missing, .. } { return none }
   decode_journal(saved) else fail Damaged { problem: "the journal can't be read" }
+}
+
+// A journal has rows in it, so it has the permissions of `pages` from the start.
+fn save_journal(folder: Path, saved: [u8]) {
+  claim before io.rename(from, to, durable) {
+    to == journal_path(folder)
+      and durable
+      and any io.stage(_, contents, at, _) returned _ { contents == saved and at == from }
+  }
+
+  claim if succeeds { io.rename returned _ }
+
+  io.stage("{folder}/pages", saved, at: draft_path(folder), durable: false)
+  io.rename(draft_path(folder), journal_path(folder))
 }
 
 // Makes a store whose first pages have these bodies.
@@ -282,8 +299,8 @@ pub fn PageFile.commit(take self) {
   // saved durably, where the next command looks for it, and in a form that the next command reads.
   claim before write_pages(_, pages) {
     last encode_journal(undo) returned saved
-      and (any io.save(path, contents, durable) returned _ {
-        path == journal_path(@folder) and contents == saved and durable
+      and (any save_journal(folder, contents) returned _ {
+        folder == @folder and contents == saved
       })
       and undo.page_count == @committed.page_count
       and (every number, _ in pages { number >= undo.page_count or undo.originals.has(number) })
@@ -317,9 +334,9 @@ pub fn PageFile.commit(take self) {
   }
 
   // The journal stays until the pages are on the disk.
-  claim before io.remove(_, _) { write_pages returned _ }
+  claim before io.remove(_, _) { write_pages returned _ or save_journal never called }
   claim if succeeds {
-    after io.save(_, _, _) returned _ {
+    after save_journal(_, _) returned _ {
       any io.remove(path, durable) returned _ { path == journal_path(@folder) and durable }
     }
   }
@@ -330,11 +347,11 @@ pub fn PageFile.commit(take self) {
   }
 
   claim if succeeds and @page_count < @committed.page_count { cut returned _ }
-  claim io.save.calls.size <= if @page_count < @committed.page_count { 2 } else { 1 }
+  claim save_journal.calls.size <= if @page_count < @committed.page_count { 2 } else { 1 }
   claim never uses files except [
     files.read,
     file_changes.remove_temps,
-    io.save,
+    save_journal,
     write_pages,
     io.remove,
     cut,
@@ -342,6 +359,7 @@ pub fn PageFile.commit(take self) {
 
   // A command that was killed as it saved a journal leaves part of one, under a hidden name.
   _ = file_changes.remove_temps(@folder)
+  if io.exists(draft_path(@folder)) { io.remove(draft_path(@folder)) }
 
   var journal = Journal { page_count: @committed.page_count }
   for number, page in @changed {
@@ -366,7 +384,7 @@ pub fn PageFile.commit(take self) {
   is_shorter = @page_count < journal.page_count
   if @changed.is_empty() and not is_shorter { return }
 
-  io.save(journal_path(@folder), encode_journal(journal))
+  save_journal(@folder, encode_journal(journal))
   write_pages(@file, @changed)
   if is_shorter { cut(@folder, @file, @page_count) } else { io.remove(journal_path(@folder)) }
 }
@@ -376,16 +394,16 @@ pub fn PageFile.commit(take self) {
 // readers then ignore the rest of the file, and the next writer cuts it if this one couldn't.
 fn cut(folder: Path, file: io.File, page_count: Size) {
   claim before io.File.resize(_, size) {
-    size == page_count * page_size and any io.save(path, contents, durable) returned _ {
-      path == journal_path(folder) and spells_journal(contents, Journal { page_count }) and durable
+    size == page_count * page_size and any save_journal(saved_in, contents) returned _ {
+      saved_in == folder and spells_journal(contents, Journal { page_count })
     }
   }
 
   claim before io.File.sync(_) { io.File.resize returned _ }
   claim before io.remove(_, _) { io.File.sync returned _ }
-  claim never uses files except [io.save, io.File.resize, io.File.sync, io.remove]
+  claim never uses files except [save_journal, io.File.resize, io.File.sync, io.remove]
 
-  io.save(journal_path(folder), encode_journal(Journal { page_count }))
+  save_journal(folder, encode_journal(Journal { page_count }))
   file.resize(page_count * page_size)
   file.sync()
   io.remove(journal_path(folder))
