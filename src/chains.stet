@@ -6,7 +6,8 @@
 import bytes { Bytes }
 import ./damage { Damaged }
 import ./ledger { Ledger }
-import ./page_file { Access, PageFile }
+import ./page_file { PageFile }
+import ./store_folder { StoreFolder }
 
 const magic = "rowdiff 1\n"
 const link_size = 10
@@ -63,8 +64,8 @@ fn check_one_commit(pages: PageFile) {
   for number in 1..listed.page_count() { _ = listed.read(pages, number) }
 }
 
-pub fn open(folder: Path, access: Access) -> Chains {
-  pages = page_file.open(folder, access, check_one_commit)
+pub fn open(take folder: StoreFolder) -> Chains {
+  pages = page_file.open(folder, check_one_commit)
   header = read_header(pages)
   listed = ledger.load(pages, header.page_count, header.ledger_seal)
   Chains { pages, ledger: listed, first_free: header.first_free }

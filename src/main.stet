@@ -5,10 +5,10 @@ import system
 import ./damage { Damaged }
 import ./lines { BadLine }
 import ./pack
-import ./page_file { FolderProblem }
 import ./records { Key, Records }
 import ./report
 import ./store
+import ./store_folder { FolderProblem, Found, Replaced, take_turn }
 import ./trees
 
 // The claims on `put`, `remove` and `pack` cover every change, since no command has another way to
@@ -44,13 +44,17 @@ fn key_of(argument: Str) -> Key {
 }
 
 fn inspect<E>(folder: Path, look: fn(edit Records) -> List<u8> fails E) -> List<u8> {
-  var opened = records.open(folder, :read_only)
+  var opened = records.open(take_turn(folder, :read_only))
   look(edit opened)
 }
 
 // Nothing is saved if `make_change` fails.
-fn change<E>(folder: Path, make_change: fn(edit Records) -> Text fails E) -> List<u8> {
-  var opened = records.open(folder, :writable)
+fn change<E>(
+  folder: Path,
+  take found: Found?,
+  make_change: fn(edit Records) -> Text fails E,
+) -> List<u8> {
+  var opened = records.open(take_turn(folder, :writable, found))
   summary = make_change(edit opened)
   opened.commit()
   summary.into_bytes()
@@ -68,7 +72,8 @@ fn describe(outcome: store.Outcome) -> Text {
 }
 
 // Returns what to print. Input is read before the store is locked, and output is printed after
-// it's unlocked, so commands on one store can be piped together.
+// it's unlocked, so commands on one store can be piped together. But a change finds its store
+// first, so that it can't go to one that's restored while it reads.
 fn run(folder: Path, command: Command) -> List<u8> {
   match command {
     :init => {
@@ -77,8 +82,9 @@ fn run(folder: Path, command: Command) -> List<u8> {
     }
     :put(name, row) => {
       key = key_of(name)
+      found = store_folder.find(folder, :writable)
       text = if row is some(given) { system.raw_name_bytes(given) } else { io.read_stdin() }
-      change(folder, (edit opened) => describe(store.put(edit opened, key, text)))
+      change(folder, found, (edit opened) => describe(store.put(edit opened, key, text)))
     }
     :get(name) => {
       key = key_of(name)
@@ -89,13 +95,14 @@ fn run(folder: Path, command: Command) -> List<u8> {
     }
     :remove(name) => {
       key = key_of(name)
-      change(folder, (edit opened) => {
+      change(folder, none, (edit opened) => {
         describe(store.remove(edit opened, key) else fail Refusal.no_such_row(key))
       })
     }
     :import(file) => {
+      found = store_folder.find(folder, :writable)
       rows = lines.parse(io.reader_or_stdin(file?.path()).read_all())
-      change(folder, (edit opened) => {
+      change(folder, found, (edit opened) => {
         for row in rows { _ = store.put(edit opened, row.key, row.text) }
         "imported {rows.size.with_noun("row", "rows")}\n"
       })
@@ -141,6 +148,8 @@ fn main() -> u8 {
         complain(:bad_request, "{name} isn't a store, but `init` makes one")
       FolderProblem(:already_a_store) => complain(:bad_request, "{name} is already a store")
       Damaged(damage) => complain(:damaged, "{name} is damaged: {damage.problem}")
+      Replaced(_) =>
+        complain(:io_failed, "{name} was removed, moved or replaced before the change was saved")
       io.Error(reason) => complain(:io_failed, "{reason}")
     }
   }

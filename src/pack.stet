@@ -1,9 +1,9 @@
 // Regroups a store's rows, unless that would take more room, and rewrites it tightly.
-import ./page_file
 import ./records as records_file
 import ./records { Records }
 import ./report { Report }
 import ./store
+import ./store_folder
 
 pub data Packing { before: Report, after: Report }
 
@@ -11,13 +11,20 @@ pub fn pack_store(folder: Path) -> Packing {
   // Nothing is saved unless the store was found sound, and was packed.
   claim before Records.commit(_) { pack returned _ }
 
+  turn = store_folder.take_turn(folder, :writable)
+
   // Opening a store to change it undoes any journal, and a damaged one has to be left as it is.
-  if page_file.has_journal(folder) {
-    var unchanged = records_file.open(folder, :read_only)
-    store.check(edit unchanged)
+  if turn.has_journal() {
+    {
+      var unchanged = records_file.open(turn.to_read())
+      store.check(edit unchanged)
+    } catch e {
+      turn.stop_if_replaced()
+      fail e
+    }
   }
 
-  var records = records_file.open(folder, :writable)
+  var records = records_file.open(turn)
   packing = pack(edit records)
   records.commit()
   packing

@@ -6,11 +6,13 @@ import system { FakeDisk }
 import ./catalog
 import ./damage { Damaged }
 import ./records { Key }
+import ./store_folder { Replaced, take_turn }
+import ./page_file
 
 with Fs, Disk, FileInfo, FileControl = FakeDisk.new()
 
-fn change(folder: Path, make_change: fn(edit Records) fails Damaged | io.Error) {
-  var records = records_file.open(folder, :writable)
+fn change(folder: Path, make_change: fn(edit Records) fails Damaged | Replaced | io.Error) {
+  var records = records_file.open(take_turn(folder, :writable))
   make_change(edit records)
   records.commit()
 }
@@ -34,7 +36,7 @@ fn new_store(folder: Path, rows: [(Key, Text)]) {
 data Seen { rows: List<(Key, Text)>, listing: Text, report: Report }
 
 fn look_at(folder: Path) -> Seen {
-  var records = records_file.open(folder, :read_only)
+  var records = records_file.open(take_turn(folder, :read_only))
   store.check(edit records)
   Seen {
     rows: records.all_rows()

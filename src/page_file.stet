@@ -8,9 +8,9 @@
 // A change that shortens the file takes one more step, which `cut` explains.
 import bytes { Bytes }
 import crc
-import file_changes
 import io
 import ./damage { Damaged }
+import ./store_folder { Replaced, StoreFolder }
 
 pub const page_size = 4096
 const checksum_size = 4
@@ -18,17 +18,12 @@ const checksum_size = 4
 // What a page holds, apart from its checksum.
 pub const body_size = page_size - checksum_size
 
-pub type Access = read_only | writable
-pub type FolderProblem = no_store | already_a_store
-
 // The file as it was before a change: its size, and the pages that the change overwrites.
 data Journal { page_count: Size, originals: Map<Size, List<u8>> = Map() }
 Journal is Bytes
 
 pub type PageFile {
-  folder: Path,
-  lock: io.Lock,
-  file: io.File,
+  folder: StoreFolder,
   // What the file holds as of the last commit. For a reader, that includes a journal's pages.
   committed: Journal,
   changed: Map<Size, List<u8>> = Map(),
@@ -48,13 +43,6 @@ fn sealed(number: Size, body: [u8]) -> List<u8> {
   page.put_le32(checksum(number, page))
   page
 }
-
-fn journal_path(folder: Path) -> Path { "{folder}/journal" }
-
-// A journal has this name until all of it is on the disk.
-fn draft_path(folder: Path) -> Path { "{folder}/.journal.new" }
-
-pub fn has_journal(folder: Path) -> Bool { io.exists(journal_path(folder)) }
 
 // The next command accepts these bytes, and reads them as this journal.
 spec fn spells_journal(saved: [u8], journal: Journal) -> Bool {
@@ -99,131 +87,94 @@ fn decode_journal(saved: [u8]) -> Journal? {
   journal
 }
 
-fn read_journal(folder: Path) -> Journal? {
+fn read_journal(folder: StoreFolder) -> Journal? {
   // It's the journal that a commit saved, and is none only if there's no such file.
-  claim before io.read(path, _) { path == journal_path(folder) }
-  claim if succeeds and result is none { io.read failed io.Error { reason: :missing, .. } }
+  claim before io.Folder.read(_, name, _) { name == store_folder.journal_name }
+  claim if succeeds and result is none { io.Folder.read failed io.Error { reason: :missing, .. } }
   claim if succeeds and result is some(journal) {
-    any io.read(_, _) returned saved {
+    any io.Folder.read(_, _, _) returned saved {
       every written: Journal {
         if spells_journal(saved, written) { journal == written }
       }
     }
   }
 
-  saved = io.read(journal_path(folder)) catch io.Error { reason: :missing, .. } { return none }
-  decode_journal(saved) else fail Damaged { problem: "the journal can't be read" }
-}
-
-// A journal has rows in it, so it has the permissions of `pages` from the start.
-fn save_journal(folder: Path, saved: [u8]) {
-  claim before io.rename(from, to, durable) {
-    to == journal_path(folder)
-      and durable
-      and any io.stage(_, contents, at, _) returned _ { contents == saved and at == from }
-  }
-
-  claim if succeeds { io.rename returned _ }
-
-  io.stage("{folder}/pages", saved, at: draft_path(folder), durable: false)
-  io.rename(draft_path(folder), journal_path(folder))
+  decode_journal(try folder.read_journal())
+    else fail Damaged { problem: "the journal can't be read" }
 }
 
 // Makes a store whose first pages have these bodies.
 pub fn create(folder: Path, bodies: [List<u8>]) {
-  io.make_folders(folder)
-  _lock = io.lock("{folder}/")
-
-  // A journal that has lost its file would be rolled back into the new one.
-  if io.exists("{folder}/pages") or has_journal(folder) { fail FolderProblem.already_a_store }
-
   var contents = List<u8>()
   for number, body in bodies { contents.append(sealed(number, body)) }
-  io.save("{folder}/pages", contents)
+  store_folder.create(folder, contents)
 }
 
-// Waits for its turn. Readers share the store, and a writer has it alone.
-//
 // A journal may be left beside pages that it wasn't made for, such as a restored backup's, and
 // would ruin them. So `check_undone` is first shown the file as it would be, and can fail.
 pub fn open(
-  folder: Path,
-  access: Access,
-  check_undone: fn(PageFile) fails Damaged | io.Error,
+  take folder: StoreFolder,
+  check_undone: fn(PageFile) fails Damaged | Replaced | io.Error,
 ) -> PageFile {
   // A journal that's there is never ignored: a reader uses its pages, and a writer puts them back.
   claim if succeeds {
-    result.folder == folder and any read_journal(from) returned found {
-      from == folder
-        and if found is some(journal) {
-          result.page_count == journal.page_count
-            and if access is :read_only {
-              result.committed.originals == journal.originals
-            } else {
-              any roll_back(_, _, undone) returned _ { undone == journal }
-            }
-        }
+    any read_journal(_) returned found {
+      if found is some(journal) {
+        result.page_count == journal.page_count
+          and if folder.access is :read_only {
+            result.committed.originals == journal.originals
+          } else {
+            any roll_back(_, undone) returned _ { undone == journal }
+          }
+      }
     }
   }
 
-  claim if succeeds and access is :writable { result.committed.originals.is_empty() }
+  claim if succeeds and folder.access is :writable { result.committed.originals.is_empty() }
 
-  if not io.exists("{folder}/pages") { fail FolderProblem.no_store }
-  lock = wait_for_turn(folder, access)
-
-  // A writer that was killed may have made or removed the journal without syncing the folder.
-  if access is :writable { io.sync(folder) }
-  file = open_pages(folder, access)
-  size = file.size()
+  size = folder.pages.size()
   found = read_journal(folder)
+  is_writer = folder.access is :writable
+  if is_writer { folder.stop_if_replaced() }
   committed = found else Journal { page_count: size / page_size }
   if committed.page_count > size / page_size { fail Damaged { problem: "the file is cut short" } }
 
-  var pages = PageFile { folder, lock, file, page_count: committed.page_count, committed }
-  if found is some(journal) and access is :writable {
+  var pages = PageFile { folder, page_count: committed.page_count, committed }
+  if found is some(journal) and is_writer {
     check_undone(pages)
-    roll_back(folder, pages.file, journal)
+    roll_back(edit pages.folder, journal)
     pages.committed.originals.clear()
   }
 
   pages
 }
 
-// The folder's lock is the one that guards the store, but readers that overlap could keep a writer
-// from it for ever. So a command holds the file's lock while it waits, and later readers stop
-// there.
-fn wait_for_turn(folder: Path, access: Access) -> io.Lock {
-  gate = open_pages(folder, access)
-  gate.lock(shared: access is :read_only)
-  lock = io.lock("{folder}/", shared: access is :read_only)
-  gate.unlock()
-  lock
-}
-
-fn open_pages(folder: Path, access: Access) -> io.File {
-  match access {
-    :read_only => io.open("{folder}/pages")
-    :writable => io.open_to_write("{folder}/pages", create: false)
-  }
-}
-
-fn roll_back(folder: Path, file: io.File, journal: Journal) {
+fn roll_back(edit folder: StoreFolder, journal: Journal) {
   claim before write_pages(_, pages) { pages == journal.originals }
-  claim before io.remove(_, _) {
+  claim before StoreFolder.remove_journal(_) {
     write_pages returned _
       and any io.File.resize(_, size) returned _ { size == journal.page_count * page_size }
   }
 
-  claim if succeeds {
-    any io.remove(path, _) returned _ { path == journal_path(folder) }
-  }
+  claim if succeeds { StoreFolder.remove_journal returned _ }
 
-  file.resize(journal.page_count * page_size)
-  write_pages(file, journal.originals)
-  io.remove(journal_path(folder))
+  folder.begin_writing(first_page_after(folder, journal.originals))
+  folder.pages.resize(journal.page_count * page_size)
+  write_pages(folder, journal.originals)
+  folder.end_writing()
+  folder.remove_journal()
 }
 
-fn write_pages(file: io.File, pages: Map<Size, List<u8>>) {
+fn first_page_after(folder: StoreFolder, writes: Map<Size, List<u8>>) -> List<u8> {
+  if writes.get(0) is some(page) { page } else { page_in(folder, 0) }
+}
+
+fn page_in(folder: StoreFolder, number: Size) -> List<u8> {
+  folder.read_pages(number * page_size, page_size)
+    else fail Damaged { problem: "the file is cut short" }
+}
+
+fn write_pages(folder: StoreFolder, pages: Map<Size, List<u8>>) {
   claim if succeeds { io.File.sync returned _ }
   claim before io.File.write_at(_, _, _) { io.File.sync never called }
 
@@ -244,10 +195,10 @@ fn write_pages(file: io.File, pages: Map<Size, List<u8>>) {
       any io.File.write_at(_, at, _) returned _ { at == earlier * page_size }
     }
 
-    file.write_at(number * page_size, pages[number])
+    folder.pages.write_at(number * page_size, pages[number])
   }
 
-  file.sync()
+  folder.sync_pages()
 }
 
 fn PageFile.committed_page(self, number: Size) -> List<u8> {
@@ -255,8 +206,7 @@ fn PageFile.committed_page(self, number: Size) -> List<u8> {
   claim if @committed.originals.get(number) is some(page) { succeeds and result == page }
 
   if @committed.originals.get(number) is some(page) { return page }
-  @file.read_exact(number * page_size, page_size)
-    else fail Damaged { problem: "the file is cut short" }
+  page_in(@folder, number)
 }
 
 // Returns a page's body, padded with zeros.
@@ -299,9 +249,7 @@ pub fn PageFile.commit(take self) {
   // saved durably, where the next command looks for it, and in a form that the next command reads.
   claim before write_pages(_, pages) {
     last encode_journal(undo) returned saved
-      and (any save_journal(folder, contents) returned _ {
-        folder == @folder and contents == saved
-      })
+      and (any StoreFolder.save_journal(_, contents) returned _ { contents == saved })
       and undo.page_count == @committed.page_count
       and (every number, _ in pages { number >= undo.page_count or undo.originals.has(number) })
       and if @committed.originals.is_empty() { spells_journal(saved, undo) }
@@ -314,7 +262,7 @@ pub fn PageFile.commit(take self) {
       write_pages returned _ and undo == Journal { page_count: @page_count }
     } else {
       every contents: List<u8> {
-        if @committed.originals.is_empty() and io.holds(@file.name, contents) {
+        if @committed.originals.is_empty() and io.holds(@folder.pages.name, contents) {
           every number, page in undo.originals { has_page(contents, number, page) }
         }
       }
@@ -324,7 +272,7 @@ pub fn PageFile.commit(take self) {
   // Every changed page is written, unless the file has it already.
   claim if succeeds and @committed.originals.is_empty() {
     every contents: List<u8> {
-      if io.holds(@file.name, contents) {
+      if io.holds(@folder.pages.name, contents) {
         every number, page in @changed {
           has_page(contents, number, page)
             or any write_pages(_, pages) returned _ { pages.get(number) == page }
@@ -334,38 +282,33 @@ pub fn PageFile.commit(take self) {
   }
 
   // The journal stays until the pages are on the disk.
-  claim before io.remove(_, _) { write_pages returned _ or save_journal never called }
+  claim before StoreFolder.remove_journal(_) { write_pages returned _ }
   claim if succeeds {
-    after save_journal(_, _) returned _ {
-      any io.remove(path, durable) returned _ { path == journal_path(@folder) and durable }
-    }
+    after StoreFolder.save_journal(_, _) returned _ { StoreFolder.remove_journal returned _ }
   }
 
   // A file that gets shorter is cut, but only once the pages that remain are on the disk.
-  claim before cut(folder, _, page_count) {
-    write_pages returned _ and folder == @folder and page_count == @page_count
-  }
-
+  claim before cut(_, page_count) { write_pages returned _ and page_count == @page_count }
   claim if succeeds and @page_count < @committed.page_count { cut returned _ }
-  claim save_journal.calls.size <= if @page_count < @committed.page_count { 2 } else { 1 }
+  claim StoreFolder.save_journal.calls.size
+    <= if @page_count < @committed.page_count { 2 } else { 1 }
   claim never uses files except [
     files.read,
-    file_changes.remove_temps,
-    save_journal,
+    StoreFolder.stop_if_replaced,
+    StoreFolder.remove_leftovers,
+    StoreFolder.save_journal,
     write_pages,
-    io.remove,
+    StoreFolder.remove_journal,
     cut,
   ]
 
-  // A command that was killed as it saved a journal leaves part of one, under a hidden name.
-  _ = file_changes.remove_temps(@folder)
-  if io.exists(draft_path(@folder)) { io.remove(draft_path(@folder)) }
+  @folder.remove_leftovers()
 
   var journal = Journal { page_count: @committed.page_count }
   for number, page in @changed {
     invariant if @committed.originals.is_empty() { is_well_formed(journal) }
     invariant every contents: List<u8> {
-      if @committed.originals.is_empty() and io.holds(@file.name, contents) {
+      if @committed.originals.is_empty() and io.holds(@folder.pages.name, contents) {
         every seen, new_page in @changed {
           _rest.has(seen)
             or seen >= journal.page_count
@@ -382,29 +325,42 @@ pub fn PageFile.commit(take self) {
 
   @changed.retain((number, _) => number >= journal.page_count or journal.originals.has(number))
   is_shorter = @page_count < journal.page_count
-  if @changed.is_empty() and not is_shorter { return }
+  if not @changed.is_empty() or is_shorter {
+    @folder.save_journal(encode_journal(journal))
+    @folder.begin_writing(first_page_after(@folder, @changed))
+    write_pages(@folder, @changed)
+    if is_shorter { cut(edit @folder, @page_count) } else { @folder.remove_journal() }
+  }
 
-  save_journal(@folder, encode_journal(journal))
-  write_pages(@file, @changed)
-  if is_shorter { cut(@folder, @file, @page_count) } else { io.remove(journal_path(@folder)) }
+  // A change isn't reported as done unless it's in the store that was named.
+  @folder.stop_if_replaced()
 }
 
 // Ends a change that leaves fewer pages. Its journal doesn't have those that are cut off, so that's
 // first replaced by one that only has the new size. That is the moment at which the change happens:
 // readers then ignore the rest of the file, and the next writer cuts it if this one couldn't.
-fn cut(folder: Path, file: io.File, page_count: Size) {
+fn cut(edit folder: StoreFolder, page_count: Size) {
   claim before io.File.resize(_, size) {
-    size == page_count * page_size and any save_journal(saved_in, contents) returned _ {
-      saved_in == folder and spells_journal(contents, Journal { page_count })
-    }
+    size == page_count * page_size
+      and any StoreFolder.save_journal(_, contents) returned _ {
+        spells_journal(contents, Journal { page_count })
+      }
   }
 
   claim before io.File.sync(_) { io.File.resize returned _ }
-  claim before io.remove(_, _) { io.File.sync returned _ }
-  claim never uses files except [save_journal, io.File.resize, io.File.sync, io.remove]
+  claim before StoreFolder.remove_journal(_) { io.File.sync returned _ }
+  claim never uses files except [
+    files.read,
+    StoreFolder.stop_if_replaced,
+    StoreFolder.save_journal,
+    io.File.resize,
+    io.File.sync,
+    StoreFolder.remove_journal,
+  ]
 
-  save_journal(folder, encode_journal(Journal { page_count }))
-  file.resize(page_count * page_size)
-  file.sync()
-  io.remove(journal_path(folder))
+  folder.save_journal(encode_journal(Journal { page_count }))
+  folder.stop_if_replaced()
+  folder.pages.resize(page_count * page_size)
+  folder.sync_pages()
+  folder.remove_journal()
 }

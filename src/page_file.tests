@@ -2,13 +2,14 @@ import file_details
 import io
 import system { FakeDisk }
 import tasks
+import ./store_folder { Access, FolderProblem, take_turn }
 
 with Fs, Disk, FileInfo, FileControl = FakeDisk.new()
 
 fn create_store() { create("store", ["a".bytes, "b".bytes]) }
 
 fn open_store(access: Access) -> PageFile {
-  open("store", access, _ => {})
+  open(take_turn("store", access), _ => {})
 }
 
 // The first byte of each page.

@@ -3,8 +3,8 @@ part proofs/records
 
 import bytes { Bytes }
 import ./damage { Damaged }
-import ./page_file { Access }
 import ./samples { Sample }
+import ./store_folder { StoreFolder }
 import ./tables { Entries, Tables, Tree }
 
 pub type Key = Text where is_key(it)
@@ -106,9 +106,9 @@ pub spec fn Records.is_faithful(self) -> Bool { @tables.is_faithful }
 
 pub fn create(folder: Path) { tables.create(folder) }
 
-pub fn open(folder: Path, access: Access) -> Records {
+pub fn open(take folder: StoreFolder) -> Records {
   Records {
-    tables: tables.open(folder, access),
+    tables: tables.open(folder),
     contents: proof_only(no_records()),
     unused_id: proof_only(1),
   }

@@ -1,11 +1,12 @@
 import system { FakeDisk }
+import ./store_folder { take_turn }
 
 with Fs, Disk, FileInfo, FileControl = FakeDisk.new()
 
 // Row a is anchor 1, and row b depends on it.
 fn sound_records() -> Records {
   create("store")
-  var records = open("store", :writable)
+  var records = open(take_turn("store", :writable))
   id = records.add_anchor(Anchor { text: "the text of row a".bytes, owner: "a" })
   records.add_row("a", :whole(id))
   records.add_row("b", :difference(id, []))

@@ -4,12 +4,13 @@ import ./catalog
 import ./delta { Encoder }
 import ./records as records_file
 import ./report
+import ./store_folder { take_turn }
 
 with Fs, Disk, FileInfo, FileControl = FakeDisk.new()
 
 fn new_store() -> Records {
   records_file.create("store")
-  records_file.open("store", :writable)
+  records_file.open(take_turn("store", :writable))
 }
 
 fn put_text(edit records: Records, key: Key, text: [u8]) { _ = put(edit records, key, text) }
@@ -255,7 +256,7 @@ fn expect_to_agree_with_map(steps: [Step], key_count: Size) -> Size {
       }
       none => {
         records.commit()
-        records = records_file.open("store", :writable)
+        records = records_file.open(take_turn("store", :writable))
         check(edit records)
       }
     }

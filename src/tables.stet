@@ -3,7 +3,7 @@
 // That a tree acts as a map is only tested. So a proof keeps `entries`, the map that the trees
 // should be, and `is_faithful` says that every call so far has succeeded and has agreed with it.
 // The claims about rows have that as their condition. Neither is there when the program runs.
-import ./page_file { Access }
+import ./store_folder { StoreFolder }
 import ./trees { Entry, Layout, Trees }
 
 // A tree's position here is part of the file's format.
@@ -30,11 +30,11 @@ pub fn create(folder: Path) { trees.create(folder, Tree.all.size) }
 
 // A proof can't see into the file, so it starts with an empty map here. That limits no claim about
 // rows: each is proved for every map, and so for the one that the file really holds.
-pub fn open(folder: Path, access: Access) -> Tables {
+pub fn open(take folder: StoreFolder) -> Tables {
   claim if succeeds { result.entries.is_empty() }
 
   Tables {
-    trees: trees.open(folder, access),
+    trees: trees.open(folder),
     entries: proof_only(SpecMap<(Tree, List<u8>), List<u8>>()),
     is_faithful: proof_only(true),
   }

@@ -1,4 +1,5 @@
 import system { FakeDisk }
+import ./store_folder { take_turn }
 
 with Fs, Disk, FileInfo, FileControl = FakeDisk.new()
 
@@ -12,7 +13,7 @@ type Step = put(Tree, Name, value: u8, is_long: Bool) | remove(Tree, Name) | reo
 // This is what the proofs about rows suppose.
 test "the trees are faithful to one map, and a commit keeps it" (steps: List<Step>, prefix: Name) {
   create("store")
-  var held = open("store", :writable), model = Map<(Tree, List<u8>), List<u8>>()
+  var held = open(take_turn("store", :writable)), model = Map<(Tree, List<u8>), List<u8>>()
   for step in steps {
     match step {
       :put(tree, name, value, is_long) => {
@@ -25,7 +26,7 @@ test "the trees are faithful to one map, and a commit keeps it" (steps: List<Ste
       }
       :reopen => {
         held.commit()
-        held = open("store", :writable)
+        held = open(take_turn("store", :writable))
       }
     }
   }

@@ -6,7 +6,8 @@ import bytes { Bytes }
 import leb128
 import ./chains { Chains, page_room }
 import ./damage { Damaged }
-import ./page_file { Access, page_size }
+import ./page_file { page_size }
+import ./store_folder { StoreFolder }
 
 pub data Entry { key: List<u8>, value: List<u8> }
 
@@ -65,7 +66,7 @@ fn Entry.child_page(self) -> Size? {
 // Makes a store of empty trees, whose roots are pages 1, 2 and so on.
 pub fn create(folder: Path, tree_count: Size) { chains.create(folder, empty_roots(tree_count)) }
 
-pub fn open(folder: Path, access: Access) -> Trees { Trees { chains: chains.open(folder, access) } }
+pub fn open(take folder: StoreFolder) -> Trees { Trees { chains: chains.open(folder) } }
 
 pub fn Trees.commit(take self) {
   for page in @changed { @chains.write(page, bytes.encode(@nodes[page])) }

@@ -1,6 +1,7 @@
 import bytes
 import random
 import system { FakeDisk }
+import ./store_folder { take_turn }
 
 with Fs, Disk, FileInfo, FileControl = FakeDisk.new()
 
@@ -8,12 +9,12 @@ const root = 1
 
 fn new_trees() -> Trees {
   create("store", 2)
-  open("store", :writable)
+  open(take_turn("store", :writable))
 }
 
 fn reopened(take trees: Trees) -> Trees {
   trees.commit()
-  open("store", :writable)
+  open(take_turn("store", :writable))
 }
 
 fn sorted_entries(model: Map<List<u8>, List<u8>>) -> List<Entry> {

@@ -1,0 +1,219 @@
+// A store's folder, as a command found it: its two files, and whose turn it is to use them.
+//
+// A restore from a backup takes no turn, so the store's name may come to mean other files at any
+// time. A command therefore holds the folder and its pages open, and works through those. A writer
+// also asks whether they're still the store, before each step that could do harm.
+import file_changes
+import file_details
+import io
+import unix { Metadata }
+
+pub type Access = read_only | writable
+pub type FolderProblem = no_store | already_a_store
+
+// The store was removed, moved or replaced after a change found it.
+pub data Replaced {}
+
+pub const journal_name = "journal"
+
+// A journal has this name until all of it is on the disk.
+const draft_name = ".journal.new"
+
+// How a writer can tell that nobody has copied over its pages. Its own writes change the file's
+// times, so once those begin, it goes by the first page, which differs from commit to commit.
+type Mark = unwritten(Metadata) | first_page(List<u8>)
+
+pub type StoreFolder {
+  pub readonly access: Access,
+  pub readonly pages: io.File,
+  path: Path,
+  folder: io.Folder,
+  pages_name: Text,  // `pages` may be a link to another name in the folder
+  // The pages again, to read. Syncing a removed file through `pages` would print warnings.
+  to_sync: io.File,
+  mark: Mark,
+  lock: io.Lock? = none,
+  own_journal: io.Stat? = none,  // the last that this command saved
+}
+
+pub fn create(path: Path, contents: [u8]) {
+  io.make_folders(path)
+  _lock = io.lock("{path}/")
+
+  // A journal that has lost its file would be rolled back into the new one.
+  if io.exists("{path}/pages") or io.exists("{path}/{journal_name}") {
+    fail FolderProblem.already_a_store
+  }
+
+  io.save_new("{path}/pages", contents)
+}
+
+// A store that a command has found, but has no turn at yet.
+pub type Found { store: StoreFolder }
+
+pub fn find(path: Path, access: Access) -> Found? {
+  if not io.exists("{path}/pages") { return none }
+  open(path, access) catch io.Error { reason: :missing, .. } {
+    if access is :writable { fail Replaced {} }
+    return none
+  }
+}
+
+fn open(path: Path, access: Access) -> Found {
+  pages_name = file_details.resolve_inside_text(path, "pages", :follow)
+  folder = match access {
+    :read_only => io.Folder.open_to_read(path)
+    :writable => io.Folder.open_to_edit(path)
+  }
+
+  pages = match access {
+    :read_only => folder.open(pages_name)
+    :writable => folder.open_to_write(pages_name, create: false)
+  }
+
+  to_sync = folder.open(pages_name)
+  mark = Mark.unwritten(file_details.metadata_of(pages))
+  Found { store: StoreFolder { access, pages, path, folder, pages_name, to_sync, mark } }
+}
+
+// Waits for its turn. Readers share the store, and a writer has it alone. If the store is replaced
+// meanwhile, a reader goes on to the new one, and a writer fails.
+pub fn take_turn(path: Path, access: Access, take earlier: Found? = none) -> StoreFolder {
+  var store = (earlier else find(path, access) else fail FolderProblem.no_store).store
+  store.wait_for_turn()
+  if access is :read_only {
+    return if store.is_in_place() { store } else { take_turn(path, access) }
+  }
+
+  // Other writers may have had turns. Their journals outlast their writes, so they leave either a
+  // journal, or a folder that has changed since the pages did.
+  now = file_details.metadata_of(store.pages)
+  if store.has_journal() or now.changed <= file_details.metadata_of(store.folder).modified {
+    store.mark = :unwritten(now)
+  }
+
+  store.stop_if_replaced()
+
+  // A writer that was killed may have made or removed the journal without syncing the folder.
+  store.sync()
+  store
+}
+
+// The folder's lock is the one that guards the store, but readers that overlap could keep a writer
+// from it for ever. So a command holds the file's lock while it waits, and later readers stop
+// there.
+fn StoreFolder.wait_for_turn(edit self) {
+  @pages.lock(shared: @access is :read_only)
+  @lock = @folder.lock(shared: @access is :read_only)
+  @pages.unlock()
+}
+
+// The same store, to read during this turn.
+pub fn StoreFolder.to_read(self) -> StoreFolder {
+  found = find(@path, :read_only)
+  @stop_if_replaced()
+  (found else fail Replaced {}).store
+}
+
+fn is_same(found: io.Stat?, held: io.Stat?) -> Bool {
+  found is some(first) and held is some(second) and first.is_same_file(second)
+}
+
+fn StoreFolder.has_own_pages(self) -> Bool { is_same(@folder.stat(@pages_name), @pages.stat()) }
+
+fn StoreFolder.is_in_place(self) -> Bool {
+  is_same(io.stat("{@path}/"), @folder.stat()) and @has_own_pages()
+}
+
+// `cp -p` can leave the size and the modification time as they were, but not `changed`. New
+// permissions or a new hard link move that too, and do no harm.
+fn is_rewritten(was: Metadata, now: Metadata) -> Bool {
+  (now.size, now.modified) != (was.size, was.modified)
+    or (now.changed != was.changed
+      and (now.mode, now.user, now.group, now.links) == (was.mode, was.user, was.group, was.links))
+}
+
+fn StoreFolder.is_overwritten(self) -> Bool {
+  match @mark {
+    :unwritten(was) => is_rewritten(was, file_details.metadata_of(@pages))
+    :first_page(page) => @pages.read_exact(0, page.size) != page
+  }
+}
+
+// If the store's files were replaced, this also takes away the command's journal, which would ruin
+// the new ones. A folder that was moved keeps it, along with the pages that it's for.
+pub fn StoreFolder.stop_if_replaced(self) {
+  if @is_in_place() and not @is_overwritten() { return }
+  if (@is_overwritten() or not @has_own_pages())
+      and @own_journal is some(saved)
+      and @folder.stat(journal_name) == saved {
+    @remove_journal()
+  }
+
+  fail Replaced {}
+}
+
+// What has been removed can't be synced or added to, and that's then the failure to report.
+fn StoreFolder.fail_with(self, failure: io.Error) {
+  if failure.reason is :missing { @stop_if_replaced() }
+  fail failure
+}
+
+// Returns none if the file ends first. A writer never gets bytes that were copied over its pages,
+// which would look like damage.
+pub fn StoreFolder.read_pages(self, at: Int, size: Int) -> List<u8>? {
+  found = @pages.read_exact(at, size)
+  if @access is :writable and (found is none or @is_overwritten()) { @stop_if_replaced() }
+  found
+}
+
+// This has to come just before a writer changes the pages.
+pub fn StoreFolder.begin_writing(edit self, first_page: [u8]) {
+  @stop_if_replaced()
+  @mark = :first_page(first_page)
+}
+
+pub fn StoreFolder.sync_pages(self) {
+  @to_sync.sync()
+  @stop_if_replaced()
+}
+
+// A writer that goes on after it has synced the pages can tell by their times again.
+pub fn StoreFolder.end_writing(edit self) { @mark = :unwritten(file_details.metadata_of(@pages)) }
+
+pub fn StoreFolder.has_journal(self) -> Bool { @folder.exists(journal_name) }
+
+pub fn StoreFolder.read_journal(self) -> List<u8>? {
+  @folder.read(journal_name) catch io.Error { reason: :missing, .. } { return none }
+}
+
+// A journal has rows in it, so it has the permissions of `pages` from the start.
+pub fn StoreFolder.save_journal(edit self, saved: [u8]) {
+  {
+    @folder.stage(@pages_name, saved, at: draft_name, mode: 0o600, durable: false)
+    @folder.sync(draft_name)
+    draft = @folder.stat(draft_name)
+    @stop_if_replaced()
+    @folder.rename(draft_name, journal_name, durable: false)
+    @own_journal = draft
+  } catch e {
+    @folder.remove(draft_name, durable: false)
+    @stop_if_replaced()
+    fail e
+  }
+
+  @sync()
+}
+
+fn StoreFolder.sync(self) {
+  @folder.sync() catch e { @fail_with(e) }
+}
+
+pub fn StoreFolder.remove_journal(self) { @folder.remove(journal_name) }
+
+// A command that was killed as it saved a file leaves part of one, under a hidden name.
+pub fn StoreFolder.remove_leftovers(self) {
+  @stop_if_replaced()
+  _ = file_changes.remove_temps(@path) catch e { @fail_with(e) }
+  if @folder.exists(draft_name) { @folder.remove(draft_name) }
+}
