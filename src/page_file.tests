@@ -181,6 +181,16 @@ test "a reader that comes after a waiting writer doesn't go ahead of it" {
   expect writer <= later_reader
 }
 
+test "a reader doesn't follow an earlier reader past a waiting writer" {
+  [_, _, writer, later_reader] = turns([
+    Visit { access: :writable, delay: 0s, length: 900ms },
+    Visit { access: :read_only, delay: 100ms, length: 10ms },
+    Visit { access: :writable, delay: 200ms, length: 10ms },
+    Visit { access: :read_only, delay: 300ms, length: 10ms },
+  ]) else panic("there are four visits")
+  expect writer <= later_reader
+}
+
 // Early in its wait, a command tries a lock at least this often.
 const retry_time = 10ms
 
