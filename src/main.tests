@@ -733,3 +733,24 @@ test "a restore stops a change that's waiting, and a waiting reader sees the bac
     expect result_of(reader) == CommandResult { stdout: "good" }
   })
 }
+
+test "a reader that starts while any change is waiting sees that change" with scenarios {
+  (made, readers, was_cut_short) = (each(Change.all), each(0..3), each(false, true))
+  with_store(() => {
+    _ = history()
+    _ = output_of("put unused", catalog.prose(10, 9000))
+    _ = output_of("remove unused")
+    if was_cut_short { interrupt_a_change() }
+
+    held = hold_store()
+    earlier = List.filled_by(readers, _ => start_waiting("report"))
+    writer = start_waiting(made.arguments[2..])
+    writer.close_input()
+    wait(300ms)
+    later = start_waiting("report")
+    _ = take held
+
+    for process in earlier + [writer] { expect result_of(process).exit_code == 0 }
+    expect result_of(later).stdout == output_of("report")
+  })
+}

@@ -217,3 +217,27 @@ test "a writer waits for just the readers that came before it, and has the store
 
   expect writer_turn <= due + retry_time
 }
+
+test "whoever is running or waiting, a reader comes after the writers before it" {
+  visits = List.filled_by(5, at => {
+    length = if at == 0 { 300ms } else { each(5ms, 60ms) }
+    Visit { access: each(Access.all), delay: 50ms * at, length }
+  })
+
+  granted = turns(visits)
+  for later, visit in visits {
+    for earlier, other in visits[..later] {
+      is_after = granted[later] >= granted[earlier] + other.length
+      if other.access is :writable and visit.access is :read_only { expect is_after }
+      if other.access is :writable or visit.access is :writable {
+        expect is_after or granted[earlier] >= granted[later] + visit.length
+      }
+    }
+  }
+}
+
+test "writers that keep coming don't hold a reader up for ever" {
+  reader = Visit { access: :read_only, delay: 150ms, length: 0s }
+  writers = List.filled_by(60, at => Visit { access: :writable, delay: 100ms * at, length: 110ms })
+  expect turns([reader] + writers)[0] < 3s
+}
