@@ -24,6 +24,7 @@
 13. A command never writes a row where it's more open than `pages`.
 14. A restored backup has just the rows that were backed up, whatever was running when I restored
     it. README.md gives the limits for one that's restored file by file.
+15. A reader that starts while a writer is waiting sees that writer's change.
 
 ## Other rules that a user would notice
 - A key is UTF-8 text that isn't empty, has no ASCII control characters, and doesn't start with a
@@ -81,7 +82,8 @@
 - What a command that was cut short left in the folder is gone after the next change, even one that
   changes no row.
 - The report's `saved on disk` is row bytes less file bytes. A percentage follows only above 0.
-- Readers share a store, and a writer waits to have it alone. Readers that come later wait for it.
+- Readers share a store, and a writer waits to have it alone. Readers that come later wait for it,
+  once it has read its input. A reader needn't wait for writers that come after it.
 - A reader whose store is replaced while it waits for its turn reads the new one.
 - A command holds its whole input or output in memory, and prints nothing if it fails.
 - A command that exits with 4 or is killed may still have made its whole change.

@@ -1,4 +1,4 @@
-// A store's folder, as a command found it: its two files, and whose turn it is to use them.
+// A store's folder, as a command found it, and the files in it.
 //
 // A restore from a backup takes no turn, so the store's name may come to mean other files at any
 // time. A command therefore holds the folder and its pages open, and works through those. A writer
@@ -7,6 +7,7 @@ import file_changes
 import file_details
 import io
 import unix { Metadata }
+import ./turns
 
 pub type Access = read_only | writable
 pub type FolderProblem = no_store | already_a_store
@@ -76,14 +77,16 @@ fn open(path: Path, access: Access) -> Found {
   Found { store: StoreFolder { access, pages, path, folder, pages_name, to_sync, mark } }
 }
 
-// Waits for its turn. Readers share the store, and a writer has it alone. If the store is replaced
-// meanwhile, a reader goes on to the new one, and a writer fails.
+// Waits for its turn. If the store is replaced meanwhile, a reader goes on to the new one, and a
+// writer fails.
 pub fn take_turn(path: Path, access: Access, take earlier: Found? = none) -> StoreFolder {
   var store = (earlier else find(path, access) else fail FolderProblem.no_store).store
-  store.wait_for_turn()
   if access is :read_only {
+    store.lock = turns.wait_to_read(store.folder, store.pages)
     return if store.is_in_place() { store } else { take_turn(path, access) }
   }
+
+  store.lock = turns.wait_to_write(store.folder, store.pages)
 
   // Other writers may have had turns. Their journals outlast their writes, so they leave either a
   // journal, or a folder that has changed since the pages did.
@@ -97,15 +100,6 @@ pub fn take_turn(path: Path, access: Access, take earlier: Found? = none) -> Sto
   // A writer that was killed may have made or removed the journal without syncing the folder.
   store.sync()
   store
-}
-
-// The folder's lock is the one that guards the store, but readers that overlap could keep a writer
-// from it for ever. So a command holds the file's lock while it waits, and later readers stop
-// there.
-fn StoreFolder.wait_for_turn(edit self) {
-  @pages.lock(shared: @access is :read_only)
-  @lock = @folder.lock(shared: @access is :read_only)
-  @pages.unlock()
 }
 
 // The same store, to read during this turn.
