@@ -44,3 +44,17 @@ def small_products(products):
 
 def as_lines(pairs):
     return "".join(f"{key}\t{row}\n" for key, row in pairs).encode()
+
+
+def formulas(count, period):
+    """Returns rows that each vary a few ingredients, but one in each period is the standard formula."""
+    rng = random.Random(1)
+    made = []
+    for n in range(count):
+        amounts = [
+            "standard" if n % period == 0 or rng.random() < 0.8 else f"{rng.randrange(10**5)} mg"
+            for _ in range(30)
+        ]
+        cells = "; ".join(f"ingredient {at}: {amount}" for at, amount in enumerate(amounts))
+        made.append((f"{n:06}", f"{cells}; sku {n:06}"))
+    return made
