@@ -103,7 +103,7 @@ fn run(folder: Path, command: Command) -> List<u8> {
       found = store_folder.find(folder, :writable)
       rows = lines.parse(io.reader_or_stdin(file?.path()).read_all())
       change(folder, found, (edit opened) => {
-        for row in rows { _ = store.put(edit opened, row.key, row.text) }
+        store.put_all(edit opened, rows)
         "imported {rows.size.with_noun("row", "rows")}\n"
       })
     }

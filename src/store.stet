@@ -4,6 +4,7 @@ part rules, proofs/store
 import ./damage { Damaged }
 import ./delta
 import ./family { Dependent, Family, Weighing }
+import ./lines { Line }
 import ./records { Anchor, AnchorId, Contents, Key, Records, Row }
 import ./search
 import ./trees { Trees }
@@ -96,6 +97,11 @@ pub fn put(edit records: Records, key: Key, text: [u8]) -> Outcome {
   }
 
   outcome
+}
+
+// Puts each of the rows. Of two with one key, the later wins.
+pub fn put_all(edit records: Records, rows: [Line]) {
+  for row in rows { _ = put(edit records, row.key, row.text) }
 }
 
 // Returns none if there's no such row.

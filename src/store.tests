@@ -1,5 +1,6 @@
 import random
 import system { FakeDisk }
+import xxh
 import ./catalog
 import ./delta { Encoder }
 import ./records as records_file
@@ -384,6 +385,58 @@ test "no sweep in order keeps meeting the anchor, wherever the rows have their n
   expect weighings <= max_weighings_in_sweep
 }
 
+// A row has 20 ingredients. One row in each period has the standard amounts, and others vary some.
+fn formula(n: Size, period: Size) -> Text {
+  var rng = random.new(u64(n))
+  List
+      .filled_by(20, at => {
+        is_standard = n % period == 0 or rng.below(3) > 0
+        "ingredient {at}: {if is_standard { "standard" } else { "{rng.below(100_000)} mg" }}; "
+      })
+      .join("")
+    + "sku {n.zero_pad(6)}"
+}
+
+type LineOrder = by_key | reversed | shuffled | as_heirs_are_tried | nearest_first
+
+fn LineOrder.arrange(self, edit rows: List<Line>, held: Census) {
+  var rng = random.new(1)
+  match self {
+    :by_key => {}
+    :reversed => rows.reverse()
+    :shuffled => rng.shuffle(edit rows)
+    :as_heirs_are_tried =>
+      rows.sort_by(row => (held.rows[row.key] is not :whole(_), xxh.xxh64(row.key)))
+    :nearest_first =>
+      rows.sort_by(row => (held.rows[row.key] is not :whole(_), held.own_bytes(row.key)))
+  }
+}
+
+// A family is re-encoded whenever it gets a new anchor, so that's where the time goes.
+test "in any order, an import promotes no row that it then has to replace" {
+  set_time_limit(120s)
+  (period, order, keeps_text) = (each(2, 40, 1000), each(LineOrder.all), each(false, true))
+  var records = new_store()
+  rows =
+    List.filled_by(300, n => Line { key: "{n.zero_pad(6)}", text: formula(n, period).into_bytes() })
+  put_all(edit records, rows)
+  before = census(edit records)
+
+  var edited = rows.map(row => Line {
+    key: row.key,
+    text: concat(["New! ", if keeps_text { row.text } else { [] }]),
+  })
+
+  order.arrange(edit edited, before)
+  put_all(edit records, edited)
+  for row in edited { expect get(edit records, row.key) == row.text }
+
+  // Ids aren't used twice, so the anchors that came and went are the ones that are missing.
+  after = census(edit records)
+  newest = after.anchors.keys().max() else panic("a row needs an anchor")
+  for id in 1..=newest { expect before.anchors.has(id) or after.anchors.has(id) }
+}
+
 // One of a product's 20 rows. Every product has the same first `shared` bytes of its 700.
 fn variant_of(product: Size, variant: Size, shared: Size) -> Text {
   catalog.prose(999, shared)
@@ -472,4 +525,23 @@ test "in any order, many small products take little more than an anchor for each
   // A product needs one whole row, and under 10 bytes for each of its others.
   needed = products * (647 + 10 * (range.shades - 1))
   expect census(edit records).stored_bytes() <= needed + needed / 10
+}
+
+test "an import leaves the rows that its lines would, put one by one" (
+  batches: List<List<(Few, Few, Few)>>,
+) {
+  var records = new_store(), model = Map<Key, List<u8>>()
+  for key in ["row 0", "row 1", "other"] { model[key] = catalog.record(0, 0, 0).into_bytes() }
+  for key, text in model { put_text(edit records, key, text) }
+  for batch in batches {
+    rows = batch.map(((slot, product, variant)) => Line {
+      key: "row {slot}",
+      text: catalog.record(product, 0, variant).into_bytes(),
+    })
+
+    put_all(edit records, rows)
+    for row in rows { model[row.key] = row.text }
+    for key, text in model { expect get(edit records, key) == text }
+    expect records.all_rows().size == model.size
+  }
 }
