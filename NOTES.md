@@ -55,6 +55,9 @@
 - Putting the text that a row already has changes nothing.
 - In an import, a later line for the same key wins, and a line with nothing but its ending is an
   error. A leading byte-order mark is dropped, and input with nothing else has 0 rows.
+- An import edits the rows that others depend on last, so it may group rows otherwise than `put`s in
+  the same order would. Editing every row of a catalog in one import takes at most about five times
+  as long as importing it did, in any order.
 - Each line of an import ends in a line feed, or in a carriage return and a line feed. Any other
   carriage return is part of its line, and doesn't end it.
 - `export` ends a line with a carriage return and a line feed if the line itself ends in a carriage

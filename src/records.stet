@@ -297,7 +297,7 @@ pub fn Records.hide_anchor(edit self, id: AnchorId) {
   @tables.put(:anchors, id_key(id), bytes.encode(hidden))
 }
 
-fn Records.has_dependents(edit self, id: AnchorId) -> Bool {
+pub fn Records.has_dependents(edit self, id: AnchorId) -> Bool {
   claim identical(@contents, old @contents)
   claim if succeeds and @is_faithful() { result == @contents.has_dependents(id) }
 

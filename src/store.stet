@@ -100,8 +100,24 @@ pub fn put(edit records: Records, key: Key, text: [u8]) -> Outcome {
 }
 
 // Puts each of the rows. Of two with one key, the later wins.
+//
+// Editing an anchor re-encodes its whole family, and the heir may be a row that's soon to be edited
+// too. So anchors go last, when every row that could be an heir already has its new text.
 pub fn put_all(edit records: Records, rows: [Line]) {
-  for row in rows { _ = put(edit records, row.key, row.text) }
+  var anchors = Map<Key, Size>()
+  for at, row in rows {
+    if anchors.has(row.key) or is_depended_on(edit records, row.key) {
+      anchors[row.key] = at
+    } else {
+      _ = put(edit records, row.key, row.text)
+    }
+  }
+
+  for key, at in anchors { _ = put(edit records, key, rows[at].text) }
+}
+
+fn is_depended_on(edit records: Records, key: Key) -> Bool {
+  records.row(key) is some(:whole(id)) and records.has_dependents(id)
 }
 
 // Returns none if there's no such row.
