@@ -58,3 +58,18 @@ def formulas(count, period):
         cells = "; ".join(f"ingredient {at}: {amount}" for at, amount in enumerate(amounts))
         made.append((f"{n:06}", f"{cells}; sku {n:06}"))
     return made
+
+
+def lipsticks(products):
+    """Returns 240 rows for each product, which all have the same 600 bytes of wording."""
+    about = " ".join(map(str, range(1000, 1120)))
+    return [
+        (
+            f"lipstick-{product}-{shade}-{language}-{country}",
+            f"{about} Shade: {shade}. Label: {language}. Ships to {country}.",
+        )
+        for product in range(products)
+        for shade in SHADES
+        for language in LANGUAGES
+        for country in COUNTRIES
+    ]
