@@ -545,3 +545,18 @@ test "an import leaves the rows that its lines would, put one by one" (
     expect records.all_rows().size == model.size
   }
 }
+
+// An older build could leave such a store, and so can a promotion.
+test "a long anchor's rows are read, listed and checked in about the time that they take" {
+  var records = new_store()
+  long = catalog.prose(1, 20_000).repeat(1000).into_bytes()
+  put_text(edit records, "long", long)
+  changes = Encoder(long).encode(long[..100])
+  for n in 0..20_000 { records.add_row("{n}", :difference(1, changes)) }
+
+  // Copying the anchor for each row would take far longer than a test may.
+  check(edit records)
+  expect report.measure(edit records).row_bytes == long.size + 20_000 * 100
+  expect report.listing(edit records).count("differs from row long") == 20_000
+  for n in 0..20_000 { expect get(edit records, "{n}") == long[..100] }
+}

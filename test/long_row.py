@@ -1,5 +1,5 @@
 #!/usr/bin/env python3
-"""Times the built program on a catalog that has its own export as one more row."""
+"""Times the built program on catalogs that have one long row, which is cut from their own export."""
 import os
 import resource
 import shutil
@@ -37,12 +37,19 @@ def measure(store):
     return times
 
 
-rows = catalog.lipsticks(160)
-run("plain", "init")
-run("plain", "import", input=catalog.as_lines(rows))
-plain = measure("plain")
-run("plain", "put", "backup", input=run("plain", "export"))
-times = measure("plain")
-for command in ["import", "pack"]:
-    assert times[command] < 5 * plain[command], (times, plain)
-assert times["new export"] < 2 * times["old export"] + 0.1, times
+# By its key, the long row can be the anchor of the others, or a dependent in a family that's often
+# reviewed. A size of None is the whole export.
+for name, rows, long_rows in [
+    ("lipsticks", catalog.lipsticks(160), [("backup", None), ("lipstick-0-D", None), ("!", 200_000)]),
+    ("products", catalog.small_products(2000), [("!", 20_000), ("10-4!", 1_000_000), ("~", None)]),
+]:
+    run(name, "init")
+    run(name, "import", input=catalog.as_lines(rows))
+    plain = measure(name)
+    for key, size in long_rows:
+        store = shutil.copytree(name, f"{name} with {key}")
+        run(store, "put", key, input=run(name, "export")[:size])
+        times = measure(store)
+        for command in ["import", "pack"]:
+            assert times[command] < 5 * plain[command], (store, times, plain)
+        assert times["new export"] < 2 * times["old export"] + 0.1, (store, times)
