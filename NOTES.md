@@ -32,6 +32,7 @@
 - A row is stored as a difference only if that takes at most half its size. Otherwise it's stored
   whole, and can be an anchor. The search goes by samples, so it can miss the best anchor. A larger
   difference that an older build's promotion left is still read, and isn't damage.
+- A row that's put doesn't try an anchor that's over 16 times its size and 4 KB more.
 - Of the anchors that are found, a later one only wins over an older if it saves over an eighth.
 - A remedy's bytes are those that the report calls stored: the anchor's text and its dependents'
   differences. Keys, indexes and spare room in pages don't count. A tie promotes.
@@ -45,6 +46,7 @@
 - An anchor's dependents are reviewed after about half as many changes as there are of them, and
   sooner if the changes are large. Rows that have drifted together get their new anchor then, and
   a hidden copy is weighed against promotion again. So an edit can change how other rows are stored.
+  A dependent that's over 16 times its anchor's size and 4 KB more counts as many, and delays that.
 - 2,000 products with 8 shades each, whose rows have 400 bytes of common wording and 240 of their
   product's own, take at most 20% of their row bytes in a new store. That holds product by product,
   shade by shade, shuffled, and in an import for each shade.
@@ -81,6 +83,7 @@
 - 2,000 products with 8 shades each, keyed from `0-P0000` to `7-P1999`, pack to at most 1,500,000
   stored bytes in a file of at most 2,500,000, in whatever order they arrived or were edited.
 - `pack` takes at most about twice as long as importing the export into a new store.
+- One row as long as the rest together makes `pack` or an import take at most about five times as long.
 - `pack` refuses a store that `check` would call damaged, and leaves its files as they are.
 - What a command that was cut short left in the folder is gone after the next change, even one that
   changes no row.

@@ -93,10 +93,15 @@ pub spec fn is_list_of<K: Key, V: Equal>(map: SpecMap<K, V>, pairs: [(K, V)]) ->
 
 pub type Records {
   tables: Tables,
+  // The anchors that have been read. One may be very long, and be needed for row after row.
+  decoded: Map<AnchorId, Frozen<Anchor>> = Map(),
   pub readonly contents: ProofOnly<Contents>,
   unused_id: ProofOnly<AnchorId>,
 }
   claim if @tables.is_faithful { encodes(@tables.entries, @contents, @unused_id) }
+  claim if @tables.is_faithful {
+    every id, anchor in @decoded { @contents.anchors.get(id) == anchor.value }
+  }
   claim every pub method {
     if @is_faithful() { (old self).is_faithful() }
   }
@@ -128,6 +133,7 @@ pub fn Records.clear(edit self) {
 
   @contents = proof_only(no_records())
   @unused_id = proof_only(1)
+  @decoded.clear()
   @tables.clear()
 }
 
@@ -151,6 +157,7 @@ pub fn Records.replace(edit self, packed: Packed) {
 
   @contents = packed.contents
   @unused_id = packed.unused_id
+  @decoded.clear()
   @tables.replace(packed.tables)
 }
 
@@ -246,11 +253,15 @@ pub fn Records.all_rows(edit self) -> List<(Key, Row)> {
   })
 }
 
-pub fn Records.anchor(edit self, id: AnchorId) -> Anchor {
+pub fn Records.anchor(edit self, id: AnchorId) -> Frozen<Anchor> {
   claim identical(@contents, old @contents)
-  claim if succeeds and @is_faithful() { @contents.anchors.get(id) == result }
+  claim if succeeds and @is_faithful() { @contents.anchors.get(id) == result.value }
 
-  @get<Anchor>(:anchors, id_key(id)) else fail Damaged { problem: "anchor {id} is missing" }
+  if @decoded.get(id) is some(anchor) { return anchor }
+  anchor = Frozen.of(@get<Anchor>(:anchors, id_key(id))
+    else fail Damaged { problem: "anchor {id} is missing" })
+  @decoded[id] = anchor
+  anchor
 }
 
 pub fn Records.all_anchors(edit self) -> List<(AnchorId, Anchor)> {
@@ -293,6 +304,7 @@ pub fn Records.hide_anchor(edit self, id: AnchorId) {
   }
 
   hidden = Anchor { text: @anchor(id).text, owner: none }
+  _ = @decoded.swap_remove(id)
   @contents = proof_only(@contents.with_anchor(id, hidden))
   @tables.put(:anchors, id_key(id), bytes.encode(hidden))
 }
@@ -320,6 +332,7 @@ pub fn Records.remove_anchor_if_unused(edit self, id: AnchorId) -> Bool {
   }
 
   @tables.remove(:countdowns, id_key(id))
+  _ = @decoded.swap_remove(id)
   @contents = proof_only(@contents.without_anchor(id))
   @tables.remove(:anchors, id_key(id))
   true

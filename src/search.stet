@@ -53,6 +53,9 @@ pub fn best_difference(edit records: Records, text: [u8], previous: AnchorId?) -
     invariant if records.is_faithful() and best is some(row) { fits(records.contents, row, text) }
 
     anchor = records.anchor(id)
+
+    // It would take far longer to compare than the row, and every other row might try it too.
+    if delta.is_far_longer(anchor.text, text) { continue }
     changes = Encoder(anchor.text).encode(text)
     if changes.size < size_to_beat {
       size_to_beat = changes.size - changes.size / 8

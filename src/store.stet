@@ -295,8 +295,7 @@ fn remedy(edit records: Records, id: AnchorId, edited: Key?) -> Weighing {
 // A row that's far from its anchor counts as several changes, so drift brings a review sooner.
 fn drift_weight(delta_size: Size, row_size: Size) -> Size { 1 + 16 * delta_size / (row_size + 1) }
 
-// Notes that a dependent has come or gone. A review reads the whole family, so the next one waits
-// for half as many changes as it has dependents, and each change pays a bounded share.
+// Notes that a dependent has come or gone, and reviews the family if that's due.
 fn count_change(edit records: Records, id: AnchorId, weight: Size) {
   claim if records.is_faithful() { (old records).is_faithful() }
   claim if succeeds and is_covered(old records, records) {
@@ -323,7 +322,7 @@ fn review(edit records: Records, id: AnchorId) {
   }
 
   move_families(edit records, proof_only(id), groups)
-  records.set_countdown(id, members.dependents.size / 2)
+  records.set_countdown(id, members.changes_between_reviews())
   if members.anchor.owner is none and not records.remove_anchor_if_unused(id) {
     _ = remedy(edit records, id, none)
   }
@@ -397,7 +396,7 @@ fn move_rows(edit records: Records, from: ProofOnly<AnchorId>, to: Family) {
   }
 
   id = records.add_anchor(to.anchor)
-  records.set_countdown(id, to.dependents.size / 2)
+  records.set_countdown(id, to.changes_between_reviews())
   if to.anchor.owner is some(key) { records.replace_row(key, :whole(id)) }
   proof the_owner_leaves(before, from, to, id)
   for at, dependent in to.dependents {
