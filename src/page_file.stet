@@ -269,16 +269,25 @@ pub fn PageFile.commit(take self) {
     }
   }
 
-  // Every changed page is written, unless the file has it already.
-  claim if succeeds and @committed.originals.is_empty() {
+  // Every changed page is written, unless the file has it already. The first page is read again
+  // after a write, so what the file holds is only spoken of before one.
+  claim before write_pages(_, pages) {
     every contents: List<u8> {
-      if io.holds(@folder.pages.name, contents) {
+      if @committed.originals.is_empty() and io.holds(@folder.pages.name, contents) {
         every number, page in @changed {
-          has_page(contents, number, page)
-            or any write_pages(_, pages) returned _ { pages.get(number) == page }
+          has_page(contents, number, page) or pages.get(number) == page
         }
       }
     }
+  }
+
+  claim if succeeds and @committed.originals.is_empty() {
+    write_pages returned _
+      or (write_pages never called and every contents: List<u8> {
+        if io.holds(@folder.pages.name, contents) {
+          every number, page in @changed { has_page(contents, number, page) }
+        }
+      })
   }
 
   // The journal stays until the pages are on the disk.

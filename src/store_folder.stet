@@ -137,11 +137,22 @@ fn StoreFolder.is_overwritten(self) -> Bool {
 // If the store's files were replaced, this also takes away the command's journal, which would ruin
 // the new ones. A folder that was moved keeps it, along with the pages that it's for.
 pub fn StoreFolder.stop_if_replaced(self) {
+  claim if succeeds { io.Folder.remove never called }
+  claim before io.Folder.remove(_, _, _) {
+    (StoreFolder.is_overwritten returned true or StoreFolder.has_own_pages returned false)
+      and @own_journal is some(own)
+      and last io.Folder.stat(_, name) returned found
+      and name == journal_name
+      and found == own
+  }
+
+  claim never uses files except [files.read, io.Folder.remove]
+
   if @is_in_place() and not @is_overwritten() { return }
   if (@is_overwritten() or not @has_own_pages())
       and @own_journal is some(saved)
       and @folder.stat(journal_name) == saved {
-    @remove_journal()
+    @folder.remove(journal_name)
   }
 
   fail Replaced {}
@@ -183,6 +194,26 @@ pub fn StoreFolder.read_journal(self) -> List<u8>? {
 
 // A journal has rows in it, so it has the permissions of `pages` from the start.
 pub fn StoreFolder.save_journal(edit self, saved: [u8]) {
+  // It gets its name once it's durable, and that name is durable when this returns.
+  claim before io.Folder.rename(_, from, to, _, _) {
+    (from, to) == (draft_name, journal_name)
+      and any io.Folder.sync(_, name) returned _ { name == draft_name }
+  }
+
+  claim before io.Folder.sync(_, name) {
+    if name == draft_name { io.Folder.stage returned _ } else { io.Folder.rename returned _ }
+  }
+
+  claim if succeeds {
+    any io.Folder.sync(_, name) returned _ { name == "" }
+  }
+
+  claim before io.Folder.stage(_, like, contents, at, _, _, _) {
+    like == old @pages_name and contents == saved and at == draft_name
+  }
+
+  claim if succeeds { io.Folder.remove never called }
+
   {
     @folder.stage(@pages_name, saved, at: draft_name, mode: 0o600, durable: false)
     @folder.sync(draft_name)
@@ -203,10 +234,20 @@ fn StoreFolder.sync(self) {
   @folder.sync() catch e { @fail_with(e) }
 }
 
-pub fn StoreFolder.remove_journal(self) { @folder.remove(journal_name) }
+pub fn StoreFolder.remove_journal(self) {
+  claim if succeeds {
+    any io.Folder.remove(_, name, durable) returned _ { name == journal_name and durable }
+  }
+
+  @folder.remove(journal_name)
+}
 
 // A command that was killed as it saved a file leaves part of one, under a hidden name.
 pub fn StoreFolder.remove_leftovers(self) {
+  claim if succeeds {
+    every io.Folder.remove(_, name, _) returned _ { name == draft_name }
+  }
+
   @stop_if_replaced()
   _ = file_changes.remove_temps(@path) catch e { @fail_with(e) }
   if @folder.exists(draft_name) { @folder.remove(draft_name) }
