@@ -11,6 +11,14 @@ pub spec fn text_in(held: Contents, row: Row) -> List<u8>? {
   }
 }
 
+// What a row should read as after these lines are imported.
+spec fn text_after(held: Contents, rows: [Line], key: Key) -> List<u8>? {
+  decreases rows.size
+
+  final = rows.last() else return text_at(held, key)
+  if final.key == key { final.text } else { text_after(held, rows[..rows.size - 1], key) }
+}
+
 // No row is stranded: each can be read, and one that's whole owns its anchor.
 pub spec fn is_sound(held: Contents) -> Bool {
   every key: Key {

@@ -104,8 +104,28 @@ pub fn put(edit records: Records, key: Key, text: [u8]) -> Outcome {
 // Editing an anchor re-encodes its whole family, and the heir may be a row that's soon to be edited
 // too. So anchors go last, when every row that could be an heir already has its new text.
 pub fn put_all(edit records: Records, rows: [Line]) {
+  // Each key has the text of its last line, and no other row changes.
+  claim if succeeds and is_covered(old records, records) {
+    is_sound(records.contents) and every key: Key {
+      text_at(records.contents, key) == text_after(old records.contents, rows, key)
+    }
+  }
+
   var anchors = Map<Key, Size>()
   for at, row in rows {
+    invariant if records.is_faithful() { (old records).is_faithful() }
+    invariant every _, last in anchors { last < rows.size }
+    invariant if is_covered(old records, records) {
+      is_sound(records.contents) and every key: Key {
+        text_after(old records.contents, rows[..at], key)
+          == if anchors.get(key) is some(last) {
+            rows[last].text
+          } else {
+            text_at(records.contents, key)
+          }
+      }
+    }
+
     if anchors.has(row.key) or is_depended_on(edit records, row.key) {
       anchors[row.key] = at
     } else {
@@ -113,7 +133,16 @@ pub fn put_all(edit records: Records, rows: [Line]) {
     }
   }
 
-  for key, at in anchors { _ = put(edit records, key, rows[at].text) }
+  for key, at in anchors {
+    invariant if is_covered(old records, records) {
+      is_sound(records.contents) and every name: Key {
+        _rest.has(name)
+          or text_at(records.contents, name) == text_after(old records.contents, rows, name)
+      }
+    }
+
+    _ = put(edit records, key, rows[at].text)
+  }
 }
 
 fn is_depended_on(edit records: Records, key: Key) -> Bool {
