@@ -113,7 +113,6 @@ pub fn put_all(edit records: Records, rows: [Line]) {
 
   var anchors = Map<Key, Size>()
   for at, row in rows {
-    invariant if records.is_faithful() { (old records).is_faithful() }
     invariant every _, last in anchors { last < rows.size }
     invariant if is_covered(old records, records) {
       is_sound(records.contents) and every key: Key {
