@@ -1,9 +1,7 @@
 # Notes
 
 ## Open questions about the spec
-- Can a spreadsheet's last cell itself end in a carriage return? Saved with plain line feeds, that
-  line can't be told from one with a Windows ending, so the row loses that byte. Saved with Windows
-  endings, it keeps it, since just one is dropped. That's the one exception to rule 12.
+None.
 
 ## Rules that must always hold
 1. Every row reads back exactly as I stored it.
@@ -20,7 +18,8 @@
 11. Packing never makes a store take more stored bytes or more file bytes, but for the ledger that
     a store from before ledgers gains.
 12. A spreadsheet gives the same rows whether it was saved with Windows line endings or with plain
-    line feeds.
+    line feeds. The one exception is a last cell that ends in a carriage return, which loses it when
+    it's saved with plain line feeds.
 13. A command never writes a row where it's more open than `pages`.
 14. A restored backup has just the rows that were backed up, whatever was running when I restored
     it. README.md gives the limits for one that's restored file by file.
@@ -49,7 +48,8 @@
   A dependent that's over 16 times its anchor's size and 4 KB more counts as many, and delays that.
 - 2,000 products with 8 shades each, whose rows have 400 bytes of common wording and 240 of their
   product's own, take at most 20% of their row bytes in a new store. That holds product by product,
-  shade by shade, shuffled, and in an import for each shade.
+  shade by shade, shuffled, and in an import for each shade. It supposes that their own texts don't
+  share phrases.
 - Opening a store regroups nothing. Rows that an older build stored stay as they are until their
   family is edited or the store is packed.
 - A hidden copy keeps a removed or edited row's old text in the file. It goes with its last
@@ -62,6 +62,7 @@
   as long as importing it did, in any order.
 - Each line of an import ends in a line feed, or in a carriage return and a line feed. Any other
   carriage return is part of its line, and doesn't end it.
+- Quotes mean nothing to `import`, so a spreadsheet's cell with a line break can become two rows.
 - `export` ends a line with a carriage return and a line feed if the line itself ends in a carriage
   return, so that rule 9 holds for that row. Every other line ends in a plain line feed.
 - An import reports its first bad line. A last line with no line feed is reported as maybe cut off,
@@ -71,6 +72,8 @@
   has just that form is read as base64.
 - A copy of the folder that's made during a change has one commit's rows, or is reported as damaged.
   A whole earlier copy that's put back is a sound store, and nothing shows that it's old.
+- A copy made with hard links isn't a backup. It changes with the store, and doesn't share its
+  turns.
 - A journal is only undone if every page is then sound and from one commit. Otherwise the store is
   reported as damaged, and both files are left as they are.
 - A store from before there were ledgers gets one at its next change, and older builds then refuse
@@ -81,15 +84,18 @@
   included. On a tie, the rows are regrouped.
 - A packed store has no free pages, and packing it again changes no byte. It keeps its permissions.
 - 2,000 products with 8 shades each, keyed from `0-P0000` to `7-P1999`, pack to at most 1,500,000
-  stored bytes in a file of at most 2,500,000, in whatever order they arrived or were edited.
+  stored bytes in a file of at most 2,500,000, in whatever order they arrived or were edited. That
+  too supposes that their own texts don't share phrases.
 - `pack` takes at most about twice as long as importing the export into a new store.
-- One row as long as the rest together makes `pack` or an import take at most about five times as long.
+- One more row that's as long as the rest together makes `pack` or an import take at most about five
+  times as long.
 - `pack` refuses a store that `check` would call damaged, and leaves its files as they are.
 - What a command that was cut short left in the folder is gone after the next change, even one that
   changes no row.
 - The report's `saved on disk` is row bytes less file bytes. A percentage follows only above 0.
 - Readers share a store, and a writer waits to have it alone. Readers that come later wait for it,
   once it has read its input. A reader needn't wait for writers that come after it.
+- Writers that wait together may go in any order, so an earlier `put` can win over a later one.
 - A reader whose store is replaced while it waits for its turn reads the new one.
 - A command holds its whole input or output in memory, and prints nothing if it fails.
 - A command that exits with 4 or is killed may still have made its whole change.
