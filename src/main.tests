@@ -1,4 +1,5 @@
 // These tests run the real main on a simulated machine.
+import codec
 import file_details
 import io
 import sim
@@ -53,6 +54,34 @@ test "rows are imported together, and exported in order" with scenarios {
       == refused(2, "line 2: expected a key, a tab and a row")
     expect run_command("s import nowhere") == refused(4, "\"nowhere\": no such file or folder")
     expect output_of("export") == "a\tone\nb\ttwo\n\tc\tMQoy\n"
+  })
+}
+
+test "a catalog is edited in key order, and keeps its own export as a row" with scenarios {
+  with_store(() => {
+    // For each row, which of its six ingredients isn't standard. Every fourth has none.
+    varied: List<Int?> = [none, 5, 4, 3, none, 1, 0, 5, none]
+    rows = List.filled_by(9, n => {
+      cells = List.filled_by(6, at => {
+        "ingredient {at}: {if varied[n] == at { "{100 + 7 * n} mg" } else { "standard" }}; "
+      })
+
+      "0{n}\t{cells.join("")}sku 0{n}\n"
+    })
+
+    write_file("catalog.tsv", rows.join(""))
+    expect output_of("import catalog.tsv") == "imported 9 rows\n"
+    edited = rows.map(row => row.replace("\t", "\tNew! "))
+    backup = edited.join("")
+    expect output_of("import", backup) == "imported 9 rows\n"
+    expect output_of("put backup", backup) == ""
+
+    discontinued = List.filled_by(5, n => "0{n}\tDiscontinued.\n").join("")
+    expect output_of("import", discontinued) == "imported 5 rows\n"
+    expect output_of("get backup") == backup
+    expect output_of("export")
+      == discontinued + edited[5..].join("") + "\tbackup\t{codec.base64(backup)}\n"
+    expect output_of("check") == "ok\n"
   })
 }
 

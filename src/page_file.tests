@@ -80,6 +80,14 @@ test "a private store's journal is private" {
   expect file_details.metadata("store/journal", false)?.mode == 0o600
 }
 
+test "the pages may be a link to another name in the folder" {
+  create_store()
+  io.rename("store/pages", "store/real")
+  file_details.make_symlink("real", "store/pages")
+  change_store()
+  expect initials(:read_only) == "ABC"
+}
+
 // Leaves a store of "abcd" with just these two pages.
 fn shorten_store(first: Str, second: Str) {
   var pages = open_store(:writable)

@@ -47,7 +47,7 @@ def as_lines(pairs):
 
 
 def formulas(count, period):
-    """Returns rows that each vary a few ingredients, but one in each period is the standard formula."""
+    """Returns rows that vary a few ingredients. One in each period is the standard formula."""
     rng = random.Random(1)
     made = []
     for n in range(count):

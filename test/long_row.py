@@ -1,5 +1,5 @@
 #!/usr/bin/env python3
-"""Times the built program on catalogs that have one long row, which is cut from their own export."""
+"""Times the built program on catalogs that have one long row, cut from their own export."""
 import os
 import resource
 import shutil
@@ -40,7 +40,7 @@ def measure(store):
 # By its key, the long row can be the anchor of the others, or a dependent in a family that's often
 # reviewed. A size of None is the whole export.
 for name, rows, long_rows in [
-    ("lipsticks", catalog.lipsticks(160), [("backup", None), ("lipstick-0-D", None), ("!", 200_000)]),
+    ("shades", catalog.lipsticks(160), [("backup", None), ("lipstick-0-D", None), ("!", 200_000)]),
     ("products", catalog.small_products(2000), [("!", 20_000), ("10-4!", 1_000_000), ("~", None)]),
 ]:
     run(name, "init")

@@ -38,7 +38,7 @@ def is_locked(folder):
 
 
 def import_during(command):
-    """Runs a shell command in the middle of an import. Returns its exit code and what it printed."""
+    """Runs a shell command during an import. Returns the import's exit code and output."""
     child = subprocess.Popen(
         [PROGRAM, "s", "import", "big.tsv"], stdout=subprocess.PIPE, stderr=subprocess.STDOUT
     )
