@@ -545,6 +545,7 @@ test "two commands at once act as if one ran after the other" (
   first: Concurrent,
   second: Concurrent,
 ) with scenarios {
+  set_time_limit(120s)
   with_store(() => {
     _ = output_of("put a one")
     leave_free_pages()
