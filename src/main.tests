@@ -45,6 +45,46 @@ test "a row can be added, replaced, read and removed" with scenarios {
   })
 }
 
+test "a small catalog goes through both remedies, and is listed" with scenarios {
+  lipstick = "Lipstick: castor oil, candelilla wax, shea butter and mica. "
+  blush = "Blush: talc, kaolin, zinc stearate, iron oxides, vitamin E; "
+  mascara = "Mascara: aqua, beeswax, gum arabic, panthenol, jojoba seeds."
+  tint = "Dewy Tint with squalane. Keep out of reach of children. Net 3.5 grams."
+  with_store(() => {
+    expect output_of(
+      "import",
+      """
+        Kit\t{lipstick}{blush}{mascara}
+        Duo-1\t{lipstick}{blush}
+        Duo-2\t{blush}{mascara}
+        Duo-3\t{mascara}{lipstick}
+        Sand\tDraft.
+        Ruby\t{tint}
+        Coral\t{tint} Coral.
+        Sand\tSand blush.
+
+        """,
+    ) == "imported 8 rows\n"
+    expect output_of("remove Kit")
+      == "kept a hidden copy: 192 bytes, against 360 by promoting Duo-1\n"
+    expect output_of("put Ruby Discontinued.")
+      == "promoted Coral: 77 bytes, against 83 with a hidden copy\n"
+    expect output_of("put -- -sale '-10% in May'") == ""
+    expect run_command("s init") == refused(2, "s is already a store")
+    expect run_command("s get Kit") == refused(1, "there's no row Kit")
+    expect output_of("list") == """
+      -sale\t11\t11\twhole
+      Coral\t77\t77\twhole
+      Duo-1\t120\t3\tdiffers from hidden copy 1
+      Duo-2\t120\t3\tdiffers from hidden copy 1
+      Duo-3\t120\t6\tdiffers from hidden copy 1
+      Ruby\t13\t13\twhole
+      Sand\t11\t11\twhole
+
+      """
+  })
+}
+
 test "rows are imported together, and exported in order" with scenarios {
   with_store(() => {
     write_file("in", "b\told\na\tone\nb\ttwo\n")
