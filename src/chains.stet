@@ -7,7 +7,7 @@ import bytes { Bytes }
 import ./damage { Damaged }
 import ./ledger { Ledger }
 import ./page_file { PageFile }
-import ./store_folder { StoreFolder }
+import ./store_folder { StoreFolder, page_size }
 
 const magic = "rowdiff 1\n"
 const link_size = 10
@@ -84,7 +84,7 @@ pub fn Chains.commit(take self) {
 // With the header, and without the ledger.
 pub fn Chains.page_count(self) -> Size { @ledger.page_count() }
 
-pub fn Chains.file_size(self) -> Int { @pages.page_count * page_file.page_size }
+pub fn Chains.file_size(self) -> Int { @pages.page_count * page_size }
 
 fn Chains.link(self, number: Size) -> Link {
   body = @ledger.read(@pages, number)

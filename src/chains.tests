@@ -78,7 +78,7 @@ test "freed pages are wiped, and used again before the file grows" {
 
 test "a file that has lost whole pages is damaged" {
   new_chains().commit()
-  Fs.files["store/pages"].truncate(page_file.page_size)
+  Fs.files["store/pages"].truncate(page_size)
   expect open(take_turn("store", :read_only)) fails Damaged {
     problem: "the file has 1 pages, and should have 3",
   }
@@ -103,7 +103,7 @@ test "a ledger of several pages moves along as the file grows, and each of them 
   chains.write(1, long)
   chains.commit()
   earlier = copy Fs.files["store/pages"]
-  expect earlier.size == (1 + 1100 + 2) * page_file.page_size
+  expect earlier.size == (1 + 1100 + 2) * page_size
 
   chains = open(take_turn("store", :writable))
   expect chains.read(1) == long
@@ -111,8 +111,8 @@ test "a ledger of several pages moves along as the file grows, and each of them 
   chains.commit()
   expect open(take_turn("store", :read_only)).read(1) == long[1..]
 
-  start = each(0, 1101, 1102) * page_file.page_size
-  for at in start..start + page_file.page_size { Fs.files["store/pages"][at] = earlier[at] }
+  start = each(0, 1101, 1102) * page_size
+  for at in start..start + page_size { Fs.files["store/pages"][at] = earlier[at] }
   expect open(take_turn("store", :read_only)) fails Damaged {
     problem: "the header and the ledger are from different commits",
   }
@@ -134,8 +134,8 @@ test "a store from before there were ledgers is read, and gets one at its next c
   chains.commit()
   expect saved_string() == "second".bytes
 
-  start = each(0, 1) * page_file.page_size
-  for at in start..start + page_file.page_size { Fs.files["store/pages"][at] = earlier[at] }
+  start = each(0, 1) * page_size
+  for at in start..start + page_size { Fs.files["store/pages"][at] = earlier[at] }
   expect saved_string() fails Damaged { .. }
 }
 
@@ -158,7 +158,7 @@ test "a journal that's copied with another commit's pages never mixes the two" {
   copies.push(Fs.files["store/pages"])
 
   // This change has room for its journal, but not for its new pages.
-  Fs.free_bytes = 5 * page_file.page_size
+  Fs.free_bytes = 5 * page_size
   expect save_strings("b".repeat(9 * page_room), "y") fails io.Error { reason: :full, .. }
   journal = copy Fs.files["store/journal"]
   Fs.free_bytes = 1_000_000

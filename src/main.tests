@@ -9,7 +9,6 @@ import server/scenarios {
   remove_file, run_command, start_command, wait, write_file,
 }
 import ./catalog
-import ./page_file
 
 // Runs a command on the store `s`, expects it to succeed, and returns what it printed.
 fn output_of(arguments: Str, input: [u8] = []) -> Text {
@@ -396,7 +395,7 @@ data Snapshot { pages: List<List<u8>>, rows: Text }
 fn snapshot() -> Snapshot {
   file = read_file_bytes("s/pages") else panic("init makes it")
   Snapshot {
-    pages: file.chunks(page_file.page_size).map(page => copy page),
+    pages: file.chunks(store_folder.page_size).map(page => copy page),
     rows: output_of("export"),
   }
 }

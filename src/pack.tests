@@ -145,7 +145,7 @@ FirstHeader is Bytes
 // Makes a small store what it would have been before there were ledgers.
 fn drop_ledger() {
   file = io.read("store/pages")
-  var bodies = file.chunks(page_file.page_size).map(page => copy page[..page_file.body_size])
+  var bodies = file.chunks(store_folder.page_size).map(page => copy page[..page_file.body_size])
   _ = bodies.pop()
   bodies[0] =
     "rowdiff 1\n".bytes + bytes.encode(FirstHeader { page_count: bodies.size, first_free: 0 })

@@ -10,9 +10,8 @@ import bytes { Bytes }
 import crc
 import io
 import ./damage { Damaged }
-import ./store_folder { Replaced, StoreFolder }
+import ./store_folder { Replaced, StoreFolder, page_size }
 
-pub const page_size = 4096
 const checksum_size = 4
 
 // What a page holds, apart from its checksum.
@@ -150,55 +149,16 @@ pub fn open(
 }
 
 fn roll_back(edit folder: StoreFolder, journal: Journal) {
-  claim before write_pages(_, pages) { pages == journal.originals }
+  claim before StoreFolder.write_pages(_, pages) { pages == journal.originals }
   claim before StoreFolder.remove_journal(_) {
-    write_pages returned _
+    StoreFolder.write_pages returned _
       and any io.File.resize(_, size) returned _ { size == journal.page_count * page_size }
   }
 
   claim if succeeds { StoreFolder.remove_journal returned _ }
 
-  folder.begin_writing(first_page_after(folder, journal.originals))
-  folder.pages.resize(journal.page_count * page_size)
-  write_pages(folder, journal.originals)
-  folder.end_writing()
+  folder.put_back(journal.originals, journal.page_count)
   folder.remove_journal()
-}
-
-fn first_page_after(folder: StoreFolder, writes: Map<Size, List<u8>>) -> List<u8> {
-  if writes.get(0) is some(page) { page } else { page_in(folder, 0) }
-}
-
-fn page_in(folder: StoreFolder, number: Size) -> List<u8> {
-  folder.read_pages(number * page_size, page_size)
-    else fail Damaged { problem: "the file is cut short" }
-}
-
-fn write_pages(folder: StoreFolder, pages: Map<Size, List<u8>>) {
-  claim if succeeds { io.File.sync returned _ }
-  claim before io.File.write_at(_, _, _) { io.File.sync never called }
-
-  // Each of these pages is written in its place, and nothing else is.
-  claim before io.File.write_at(_, at, page) {
-    at % page_size == 0 and pages.get(at / page_size) == page
-  }
-
-  claim if succeeds {
-    every number, _ in pages {
-      any io.File.write_at(_, at, _) returned _ { at == number * page_size }
-    }
-  }
-
-  numbers = pages.keys().sorted()
-  for done, number in numbers {
-    invariant every earlier in numbers[..done] {
-      any io.File.write_at(_, at, _) returned _ { at == earlier * page_size }
-    }
-
-    folder.pages.write_at(number * page_size, pages[number])
-  }
-
-  folder.sync_pages()
 }
 
 fn PageFile.committed_page(self, number: Size) -> List<u8> {
@@ -206,7 +166,7 @@ fn PageFile.committed_page(self, number: Size) -> List<u8> {
   claim if @committed.originals.get(number) is some(page) { succeeds and result == page }
 
   if @committed.originals.get(number) is some(page) { return page }
-  page_in(@folder, number)
+  @folder.read_page(number)
 }
 
 // Returns a page's body, padded with zeros.
@@ -247,7 +207,7 @@ pub fn PageFile.clear(edit self) {
 pub fn PageFile.commit(take self) {
   // Nothing is written in place until a journal is saved that has every page it overwrites. It's
   // saved durably, where the next command looks for it, and in a form that the next command reads.
-  claim before write_pages(_, pages) {
+  claim before StoreFolder.write_pages(_, pages) {
     last encode_journal(undo) returned saved
       and (any StoreFolder.save_journal(_, contents) returned _ { contents == saved })
       and undo.page_count == @committed.page_count
@@ -258,8 +218,8 @@ pub fn PageFile.commit(take self) {
   // A writer's journal has the pages as the file has them, before any is overwritten. Only `cut`
   // makes another, once they're all on the disk.
   claim before encode_journal(undo) {
-    if write_pages called {
-      write_pages returned _ and undo == Journal { page_count: @page_count }
+    if StoreFolder.write_pages called {
+      StoreFolder.write_pages returned _ and undo == Journal { page_count: @page_count }
     } else {
       every contents: List<u8> {
         if @committed.originals.is_empty() and io.holds(@folder.pages.name, contents) {
@@ -271,7 +231,7 @@ pub fn PageFile.commit(take self) {
 
   // Every changed page is written, unless the file has it already. The first page is read again
   // after a write, so what the file holds is only spoken of before one.
-  claim before write_pages(_, pages) {
+  claim before StoreFolder.write_pages(_, pages) {
     every contents: List<u8> {
       if @committed.originals.is_empty() and io.holds(@folder.pages.name, contents) {
         every number, page in @changed {
@@ -282,8 +242,8 @@ pub fn PageFile.commit(take self) {
   }
 
   claim if succeeds and @committed.originals.is_empty() {
-    write_pages returned _
-      or (write_pages never called and every contents: List<u8> {
+    StoreFolder.write_pages returned _
+      or (StoreFolder.write_pages never called and every contents: List<u8> {
         if io.holds(@folder.pages.name, contents) {
           every number, page in @changed { has_page(contents, number, page) }
         }
@@ -291,13 +251,16 @@ pub fn PageFile.commit(take self) {
   }
 
   // The journal stays until the pages are on the disk.
-  claim before StoreFolder.remove_journal(_) { write_pages returned _ }
+  claim before StoreFolder.remove_journal(_) { StoreFolder.write_pages returned _ }
   claim if succeeds {
     after StoreFolder.save_journal(_, _) returned _ { StoreFolder.remove_journal returned _ }
   }
 
   // A file that gets shorter is cut, but only once the pages that remain are on the disk.
-  claim before cut(_, page_count) { write_pages returned _ and page_count == @page_count }
+  claim before cut(_, page_count) {
+    StoreFolder.write_pages returned _ and page_count == @page_count
+  }
+
   claim if succeeds and @page_count < @committed.page_count { cut returned _ }
   claim StoreFolder.save_journal.calls.size
     <= if @page_count < @committed.page_count { 2 } else { 1 }
@@ -306,7 +269,7 @@ pub fn PageFile.commit(take self) {
     StoreFolder.stop_if_replaced,
     StoreFolder.remove_leftovers,
     StoreFolder.save_journal,
-    write_pages,
+    StoreFolder.write_pages,
     StoreFolder.remove_journal,
     cut,
   ]
@@ -336,8 +299,7 @@ pub fn PageFile.commit(take self) {
   is_shorter = @page_count < journal.page_count
   if not @changed.is_empty() or is_shorter {
     @folder.save_journal(encode_journal(journal))
-    @folder.begin_writing(first_page_after(@folder, @changed))
-    write_pages(@folder, @changed)
+    @folder.overwrite(@changed)
     if is_shorter { cut(edit @folder, @page_count) } else { @folder.remove_journal() }
   }
 
@@ -368,8 +330,6 @@ fn cut(edit folder: StoreFolder, page_count: Size) {
   ]
 
   folder.save_journal(encode_journal(Journal { page_count }))
-  folder.stop_if_replaced()
-  folder.pages.resize(page_count * page_size)
-  folder.sync_pages()
+  folder.shorten(page_count)
   folder.remove_journal()
 }

@@ -7,6 +7,7 @@ import file_changes
 import file_details
 import io
 import unix { Metadata }
+import ./damage { Damaged }
 import ./turns
 
 pub type Access = read_only | writable
@@ -15,6 +16,7 @@ pub type FolderProblem = no_store | already_a_store
 // The store was removed, moved or replaced after a change found it.
 pub data Replaced {}
 
+pub const page_size = 4096
 pub const journal_name = "journal"
 
 // A journal has this name until all of it is on the disk.
@@ -164,27 +166,73 @@ fn StoreFolder.fail_with(self, failure: io.Error) {
   fail failure
 }
 
-// Returns none if the file ends first. A writer never gets bytes that were copied over its pages,
-// which would look like damage.
-pub fn StoreFolder.read_pages(self, at: Int, size: Int) -> List<u8>? {
-  found = @pages.read_exact(at, size)
+// A writer never gets bytes that were copied over its pages, which would look like damage.
+pub fn StoreFolder.read_page(self, number: Size) -> List<u8> {
+  found = @pages.read_exact(number * page_size, page_size)
   if @access is :writable and (found is none or @is_overwritten()) { @stop_if_replaced() }
-  found
+  found else fail Damaged { problem: "the file is cut short" }
 }
 
-// This has to come just before a writer changes the pages.
-pub fn StoreFolder.begin_writing(edit self, first_page: [u8]) {
+// Writes a change's pages, and syncs them.
+pub fn StoreFolder.overwrite(edit self, pages: Map<Size, List<u8>>) {
+  @begin_writing(pages)
+  @write_pages(pages)
+}
+
+// Gives the file the pages and the size that it had before a change that was cut short.
+pub fn StoreFolder.put_back(edit self, pages: Map<Size, List<u8>>, page_count: Size) {
+  @begin_writing(pages)
+  @pages.resize(page_count * page_size)
+  @write_pages(pages)
+
+  // The command's own change is still to come, and until then it can go by the file's times again.
+  @mark = :unwritten(file_details.metadata_of(@pages))
+}
+
+// Cuts off the pages past this many, and syncs the file.
+pub fn StoreFolder.shorten(self, page_count: Size) {
+  @stop_if_replaced()
+  @pages.resize(page_count * page_size)
+  @sync_pages()
+}
+
+fn StoreFolder.begin_writing(edit self, pages: Map<Size, List<u8>>) {
+  first_page = if pages.get(0) is some(page) { copy page } else { @read_page(0) }
   @stop_if_replaced()
   @mark = :first_page(first_page)
 }
 
-pub fn StoreFolder.sync_pages(self) {
+fn StoreFolder.write_pages(self, pages: Map<Size, List<u8>>) {
+  claim if succeeds { io.File.sync returned _ }
+  claim before io.File.write_at(_, _, _) { io.File.sync never called }
+
+  // Each of these pages is written in its place, and nothing else is.
+  claim before io.File.write_at(_, at, page) {
+    at % page_size == 0 and pages.get(at / page_size) == page
+  }
+
+  claim if succeeds {
+    every number, _ in pages {
+      any io.File.write_at(_, at, _) returned _ { at == number * page_size }
+    }
+  }
+
+  numbers = pages.keys().sorted()
+  for done, number in numbers {
+    invariant every earlier in numbers[..done] {
+      any io.File.write_at(_, at, _) returned _ { at == earlier * page_size }
+    }
+
+    @pages.write_at(number * page_size, pages[number])
+  }
+
+  @sync_pages()
+}
+
+fn StoreFolder.sync_pages(self) {
   @to_sync.sync()
   @stop_if_replaced()
 }
-
-// A writer that goes on after it has synced the pages can tell by their times again.
-pub fn StoreFolder.end_writing(edit self) { @mark = :unwritten(file_details.metadata_of(@pages)) }
 
 pub fn StoreFolder.has_journal(self) -> Bool { @folder.exists(journal_name) }
 

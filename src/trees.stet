@@ -6,8 +6,7 @@ import bytes { Bytes }
 import leb128
 import ./chains { Chains, page_room }
 import ./damage { Damaged }
-import ./page_file { page_size }
-import ./store_folder { StoreFolder }
+import ./store_folder { StoreFolder, page_size }
 
 pub data Entry { key: List<u8>, value: List<u8> }
 
