@@ -8,7 +8,7 @@ import ./pack
 import ./records { Key, Records }
 import ./report
 import ./store
-import ./store_folder { FolderProblem, Found, Replaced, take_turn }
+import ./store_folder { FolderProblem, Replaced, StoreFolder, take_turn, take_turn_with_input }
 import ./trees
 
 // The claims on `put`, `remove` and `pack` cover every change, since no command has another way to
@@ -49,12 +49,8 @@ fn inspect<E>(folder: Path, look: fn(edit Records) -> List<u8> fails E) -> List<
 }
 
 // Nothing is saved if `make_change` fails.
-fn change<E>(
-  folder: Path,
-  take found: Found?,
-  make_change: fn(edit Records) -> Text fails E,
-) -> List<u8> {
-  var opened = records.open(take_turn(folder, :writable, found))
+fn change<E>(take turn: StoreFolder, make_change: fn(edit Records) -> Text fails E) -> List<u8> {
+  var opened = records.open(turn)
   summary = make_change(edit opened)
   opened.commit()
   summary.into_bytes()
@@ -71,9 +67,8 @@ fn describe(outcome: store.Outcome) -> Text {
   }
 }
 
-// Returns what to print. Input is read before the store is locked, and output is printed after
-// it's unlocked, so commands on one store can be piped together. But a change finds its store
-// first, so that it can't go to one that's restored while it reads.
+// Returns what to print. That's printed once the turn is over, so commands on one store can be
+// piped together.
 fn run(folder: Path, command: Command) -> List<u8> {
   match command {
     :init => {
@@ -82,9 +77,11 @@ fn run(folder: Path, command: Command) -> List<u8> {
     }
     :put(name, row) => {
       key = key_of(name)
-      found = store_folder.find(folder, :writable)
-      text = if row is some(given) { system.raw_name_bytes(given) } else { io.read_stdin() }
-      change(folder, found, (edit opened) => describe(store.put(edit opened, key, text)))
+      (turn, text) = take_turn_with_input(folder, () => {
+        if row is some(given) { system.raw_name_bytes(given) } else { io.read_stdin() }
+      })
+
+      change(turn, (edit opened) => describe(store.put(edit opened, key, text)))
     }
     :get(name) => {
       key = key_of(name)
@@ -95,14 +92,16 @@ fn run(folder: Path, command: Command) -> List<u8> {
     }
     :remove(name) => {
       key = key_of(name)
-      change(folder, none, (edit opened) => {
+      change(take_turn(folder, :writable), (edit opened) => {
         describe(store.remove(edit opened, key) else fail Refusal.no_such_row(key))
       })
     }
     :import(file) => {
-      found = store_folder.find(folder, :writable)
-      rows = lines.parse(io.reader_or_stdin(file?.path()).read_all())
-      change(folder, found, (edit opened) => {
+      (turn, rows) = take_turn_with_input(folder, () => {
+        lines.parse(io.reader_or_stdin(file?.path()).read_all())
+      })
+
+      change(turn, (edit opened) => {
         store.put_all(edit opened, rows)
         "imported {rows.size.with_noun("row", "rows")}\n"
       })

@@ -15,13 +15,10 @@ pub fn pack_store(folder: Path) -> Packing {
 
   // Opening a store to change it undoes any journal, and a damaged one has to be left as it is.
   if turn.has_journal() {
-    {
-      var unchanged = records_file.open(turn.to_read())
+    turn.look_as_reader((take view) => {
+      var unchanged = records_file.open(view)
       store.check(edit unchanged)
-    } catch e {
-      turn.stop_if_replaced()
-      fail e
-    }
+    })
   }
 
   var records = records_file.open(turn)

@@ -51,64 +51,88 @@ pub fn create(path: Path, contents: [u8]) {
   io.save_new("{path}/pages", contents)
 }
 
-// A store that a command has found, but has no turn at yet.
-pub type Found { store: StoreFolder }
+// Waits for a turn at the store, which lasts until the result is dropped.
+pub fn take_turn(path: Path, access: Access) -> StoreFolder {
+  found = find(path, access) else fail FolderProblem.no_store
+  match access {
+    :read_only => found.wait_to_read()
+    :writable => found.wait_to_write()
+  }
+}
 
-pub fn find(path: Path, access: Access) -> Found? {
+// The same for a writer that has input to read. It reads that before it waits, so that commands on
+// one store can be piped together. But it finds its store first, so that the change can't go to one
+// that's restored meanwhile.
+pub fn take_turn_with_input<T, E>(path: Path, read_input: fn() -> T fails E) -> (StoreFolder, T) {
+  found = find(path, :writable)
+  input = read_input()
+  match take found {
+    some(store) => (store.wait_to_write(), input)
+    none => (take_turn(path, :writable), input)
+  }
+}
+
+// Holds the folder and its pages open, without a turn. Returns none if there's no store.
+fn find(path: Path, access: Access) -> StoreFolder? {
   if not io.exists("{path}/pages") { return none }
-  open(path, access) catch io.Error { reason: :missing, .. } {
+
+  {
+    pages_name = file_details.resolve_inside_text(path, "pages", :follow)
+    folder = match access {
+      :read_only => io.Folder.open_to_read(path)
+      :writable => io.Folder.open_to_edit(path)
+    }
+
+    pages = match access {
+      :read_only => folder.open(pages_name)
+      :writable => folder.open_to_write(pages_name, create: false)
+    }
+
+    to_sync = folder.open(pages_name)
+    mark = Mark.unwritten(file_details.metadata_of(pages))
+    StoreFolder { access, pages, path, folder, pages_name, to_sync, mark }
+  } catch io.Error { reason: :missing, .. } {
     if access is :writable { fail Replaced {} }
     return none
   }
 }
 
-fn open(path: Path, access: Access) -> Found {
-  pages_name = file_details.resolve_inside_text(path, "pages", :follow)
-  folder = match access {
-    :read_only => io.Folder.open_to_read(path)
-    :writable => io.Folder.open_to_edit(path)
-  }
-
-  pages = match access {
-    :read_only => folder.open(pages_name)
-    :writable => folder.open_to_write(pages_name, create: false)
-  }
-
-  to_sync = folder.open(pages_name)
-  mark = Mark.unwritten(file_details.metadata_of(pages))
-  Found { store: StoreFolder { access, pages, path, folder, pages_name, to_sync, mark } }
+// If the store is replaced meanwhile, a reader goes on to the new one.
+fn StoreFolder.wait_to_read(take self) -> StoreFolder {
+  @lock = turns.wait_to_read(@folder, @pages)
+  if @is_in_place() { self } else { take_turn(@path, :read_only) }
 }
 
-// Waits for its turn. If the store is replaced meanwhile, a reader goes on to the new one, and a
-// writer fails.
-pub fn take_turn(path: Path, access: Access, take earlier: Found? = none) -> StoreFolder {
-  var store = (earlier else find(path, access) else fail FolderProblem.no_store).store
-  if access is :read_only {
-    store.lock = turns.wait_to_read(store.folder, store.pages)
-    return if store.is_in_place() { store } else { take_turn(path, access) }
-  }
-
-  store.lock = turns.wait_to_write(store.folder, store.pages)
-
-  // Other writers may have had turns. Their journals outlast their writes, so they leave either a
-  // journal, or a folder that has changed since the pages did.
-  now = file_details.metadata_of(store.pages)
-  if store.has_journal() or now.changed <= file_details.metadata_of(store.folder).modified {
-    store.mark = :unwritten(now)
-  }
-
-  store.stop_if_replaced()
+fn StoreFolder.wait_to_write(take self) -> StoreFolder {
+  @lock = turns.wait_to_write(@folder, @pages)
+  @allow_for_other_writers()
+  @stop_if_replaced()
 
   // A writer that was killed may have made or removed the journal without syncing the folder.
-  store.sync()
-  store
+  @sync()
+  self
 }
 
-// The same store, to read during this turn.
-pub fn StoreFolder.to_read(self) -> StoreFolder {
-  found = find(@path, :read_only)
-  @stop_if_replaced()
-  (found else fail Replaced {}).store
+// Shows a writer its store as a reader would find it, with any journal left where it is.
+pub fn StoreFolder.look_as_reader<E>(self, look: fn(take StoreFolder) fails E) {
+  {
+    found = find(@path, :read_only)
+    @stop_if_replaced()
+    look(found else fail Replaced {})
+  } catch e {
+    @stop_if_replaced()
+    fail e
+  }
+}
+
+// Other writers may have had turns since the store was found, and their writes aren't a restore.
+// Their journals outlast their writes, so they leave either a journal, or a folder that has changed
+// since the pages did.
+fn StoreFolder.allow_for_other_writers(edit self) {
+  now = file_details.metadata_of(@pages)
+  if @has_journal() or now.changed <= file_details.metadata_of(@folder).modified {
+    @mark = :unwritten(now)
+  }
 }
 
 fn is_same(found: io.Stat?, held: io.Stat?) -> Bool {
