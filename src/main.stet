@@ -7,8 +7,9 @@ import ./lines { BadLine }
 import ./pack
 import ./records { Key, Records }
 import ./report
+import ./session { change, inspect }
 import ./store
-import ./store_folder { FolderProblem, Replaced, StoreFolder, take_turn, take_turn_with_input }
+import ./store_folder { FolderProblem, Replaced, take_turn, take_turn_with_input }
 import ./trees
 
 // The claims on `put`, `remove` and `pack` cover every change, since no command has another way to
@@ -16,6 +17,7 @@ import ./trees
 claim never uses trees.Trees.put except [store.put, store.remove]
 claim never uses trees.Trees.remove except [store.put, store.remove]
 claim never uses trees.Trees.replace except [pack.pack]
+claim never uses Records.commit except [session.change]
 
 // Stores rows that are nearly the same as differences from a shared anchor row.
 data Options {
@@ -43,19 +45,6 @@ fn key_of(argument: Str) -> Key {
   records.parse_key(system.raw_name_bytes(argument)) else fail Refusal.bad_key
 }
 
-fn inspect<E>(folder: Path, look: fn(edit Records) -> List<u8> fails E) -> List<u8> {
-  var opened = records.open(take_turn(folder, :read_only))
-  look(edit opened)
-}
-
-// Nothing is saved if `make_change` fails.
-fn change<E>(take turn: StoreFolder, make_change: fn(edit Records) -> Text fails E) -> List<u8> {
-  var opened = records.open(turn)
-  summary = make_change(edit opened)
-  opened.commit()
-  summary.into_bytes()
-}
-
 fn describe(outcome: store.Outcome) -> Text {
   weighing = outcome.weighing else return ""
   hidden = weighing.hidden_size.with_commas()
@@ -70,6 +59,9 @@ fn describe(outcome: store.Outcome) -> Text {
 // Returns what to print. That's printed once the turn is over, so commands on one store can be
 // piped together.
 fn run(folder: Path, command: Command) -> List<u8> {
+  // `pack` saves nothing unless the store was found sound, and was packed.
+  claim before Records.commit(_) { command is not :pack or pack.pack returned _ }
+
   match command {
     :init => {
       records.create(folder)
@@ -81,7 +73,7 @@ fn run(folder: Path, command: Command) -> List<u8> {
         if row is some(given) { system.raw_name_bytes(given) } else { io.read_stdin() }
       })
 
-      change(turn, (edit opened) => describe(store.put(edit opened, key, text)))
+      change(turn, (edit opened) => describe(store.put(edit opened, key, text)).into_bytes())
     }
     :get(name) => {
       key = key_of(name)
@@ -93,7 +85,7 @@ fn run(folder: Path, command: Command) -> List<u8> {
     :remove(name) => {
       key = key_of(name)
       change(take_turn(folder, :writable), (edit opened) => {
-        describe(store.remove(edit opened, key) else fail Refusal.no_such_row(key))
+        describe(store.remove(edit opened, key) else fail Refusal.no_such_row(key)).into_bytes()
       })
     }
     :import(file) => {
@@ -103,7 +95,7 @@ fn run(folder: Path, command: Command) -> List<u8> {
 
       change(turn, (edit opened) => {
         store.put_all(edit opened, rows)
-        "imported {rows.size.with_noun("row", "rows")}\n"
+        "imported {rows.size.with_noun("row", "rows")}\n".into_bytes()
       })
     }
     :export => inspect(folder, (edit opened) => {
@@ -120,7 +112,11 @@ fn run(folder: Path, command: Command) -> List<u8> {
       store.check(edit opened)
       copy "ok\n".bytes
     })
-    :pack => pack.pack_store(folder).text().into_bytes()
+    :pack => change(
+      take_turn(folder, :writable),
+      (edit opened) => pack.pack(edit opened).text().into_bytes(),
+      needs_sound_records: true,
+    )
   }
 }
 

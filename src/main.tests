@@ -552,6 +552,31 @@ test "packing gives spare room back, and says how much" with scenarios {
   })
 }
 
+// Every page is sound, but there's a countdown for an anchor that doesn't exist.
+fn pages_whose_records_disagree() -> List<u8> {
+  with Fs, Disk, FileInfo, FileControl = system.FakeDisk.new() {
+    records.create("s")
+    session.change(store_folder.take_turn("s", :writable), (edit opened) => {
+      _ = store.put(edit opened, "a", "one")
+      opened.set_countdown(9, 1)
+    })
+
+    io.read("s/pages")
+  }
+}
+
+test "packing refuses records that disagree, and leaves the files as they are" with scenarios {
+  pages = pages_whose_records_disagree()
+  with_store(() => {
+    write_file("s/pages", pages)
+    if each(false, true) { interrupt_a_change() }
+    files = files_in("s")
+    expect run_command("s pack")
+      == refused(3, "s is damaged: the list of countdowns doesn't match the rows")
+    expect files_in("s") == files
+  })
+}
+
 test "whatever fails as a store is packed, it's as it was or it's packed" with scenarios {
   with_store(() => {
     import_hub()

@@ -1,31 +1,9 @@
 // Regroups a store's rows, unless that would take more room, and rewrites it tightly.
-import ./records as records_file
 import ./records { Records }
 import ./report { Report }
 import ./store
-import ./store_folder
 
 pub data Packing { before: Report, after: Report }
-
-pub fn pack_store(folder: Path) -> Packing {
-  // Nothing is saved unless the store was found sound, and was packed.
-  claim before Records.commit(_) { pack returned _ }
-
-  turn = store_folder.take_turn(folder, :writable)
-
-  // Opening a store to change it undoes any journal, and a damaged one has to be left as it is.
-  if turn.has_journal() {
-    turn.look_as_reader((take view) => {
-      var unchanged = records_file.open(view)
-      store.check(edit unchanged)
-    })
-  }
-
-  var records = records_file.open(turn)
-  packing = pack(edit records)
-  records.commit()
-  packing
-}
 
 pub fn pack(edit records: Records) -> Packing {
   spec was = old records.contents

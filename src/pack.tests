@@ -4,18 +4,19 @@ import io
 import random
 import system { FakeDisk }
 import ./catalog
-import ./damage { Damaged }
+import ./records as records_file
 import ./records { Key }
-import ./store_folder { Replaced, take_turn }
+import ./store_folder { take_turn }
+import ./session
 import ./page_file
 
 with Fs, Disk, FileInfo, FileControl = FakeDisk.new()
 
-fn change(folder: Path, make_change: fn(edit Records) fails Damaged | Replaced | io.Error) {
-  var records = records_file.open(take_turn(folder, :writable))
-  make_change(edit records)
-  records.commit()
+fn change<T, E>(folder: Path, make_change: fn(edit Records) -> T fails E) -> T {
+  session.change(take_turn(folder, :writable), make_change)
 }
+
+fn pack_store(folder: Path) -> Packing { change(folder, (edit records) => pack(edit records)) }
 
 fn put_all(folder: Path, rows: [(Key, Text)]) {
   change(folder, (edit records) => {
@@ -109,26 +110,6 @@ test "if regrouping would raise the file bytes, the rows keep their grouping" {
   fresh = look_at("new").report
   expect fresh.stored_bytes < before.report.stored_bytes
   expect fresh.file_bytes > before.report.file_bytes
-}
-
-test "records that disagree are refused, and the files are left as they are" {
-  new_store("store", [("a", "one")])
-  change("store", (edit records) => records.set_countdown(9, 1))
-  if each(false, true) {
-    // This change has room for its journal, but not for its new pages.
-    Fs.free_bytes = 60_000
-    expect put_all("store", [("huge", catalog.prose(1, 100_000))]) fails io.Error {
-      reason: :full,
-      ..,
-    }
-
-    Fs.free_bytes = 1_000_000
-    expect io.exists("store/journal")
-  }
-
-  files = copy Fs.files
-  expect pack_store("store") fails Damaged { .. }
-  expect Fs.files == files
 }
 
 test "a packed store has the permissions that it had" {
