@@ -134,7 +134,6 @@ pub fn open(
   size = folder.pages.size()
   found = read_journal(folder)
   is_writer = folder.access is :writable
-  if is_writer { folder.stop_if_replaced() }
   committed = found else Journal { page_count: size / page_size }
   if committed.page_count > size / page_size { fail Damaged { problem: "the file is cut short" } }
 
@@ -266,7 +265,7 @@ pub fn PageFile.commit(take self) {
     <= if @page_count < @committed.page_count { 2 } else { 1 }
   claim never uses files except [
     files.read,
-    StoreFolder.stop_if_replaced,
+    StoreFolder.if_replaced_drop_journal_and_stop,
     StoreFolder.remove_leftovers,
     StoreFolder.save_journal,
     StoreFolder.write_pages,
@@ -303,8 +302,7 @@ pub fn PageFile.commit(take self) {
     if is_shorter { cut(edit @folder, @page_count) } else { @folder.remove_journal() }
   }
 
-  // A change isn't reported as done unless it's in the store that was named.
-  @folder.stop_if_replaced()
+  (take @folder).finish_change()
 }
 
 // Ends a change that leaves fewer pages. Its journal doesn't have those that are cut off, so that's
@@ -322,7 +320,7 @@ fn cut(edit folder: StoreFolder, page_count: Size) {
   claim before StoreFolder.remove_journal(_) { io.File.sync returned _ }
   claim never uses files except [
     files.read,
-    StoreFolder.stop_if_replaced,
+    StoreFolder.if_replaced_drop_journal_and_stop,
     StoreFolder.save_journal,
     io.File.resize,
     io.File.sync,

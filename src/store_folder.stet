@@ -1,8 +1,9 @@
-// A store's folder, as a command found it, and the files in it.
+// A command's turn at a store's folder, and all that it reads from or writes to the files there.
 //
 // A restore from a backup takes no turn, so the store's name may come to mean other files at any
-// time. A command therefore holds the folder and its pages open, and works through those. A writer
-// also asks whether they're still the store, before each step that could do harm.
+// time. restores.stet says when a writer looks for one, and why. No other module has to.
+part restores
+
 import file_changes
 import file_details
 import io
@@ -13,18 +14,11 @@ import ./turns
 pub type Access = read_only | writable
 pub type FolderProblem = no_store | already_a_store
 
-// The store was removed, moved or replaced after a change found it.
-pub data Replaced {}
-
 pub const page_size = 4096
 pub const journal_name = "journal"
 
 // A journal has this name until all of it is on the disk.
 const draft_name = ".journal.new"
-
-// How a writer can tell that nobody has copied over its pages. Its own writes change the file's
-// times, so once those begin, it goes by the first page, which differs from commit to commit.
-type Mark = unwritten(Metadata) | first_page(List<u8>)
 
 pub type StoreFolder {
   pub readonly access: Access,
@@ -106,7 +100,7 @@ fn StoreFolder.wait_to_read(take self) -> StoreFolder {
 fn StoreFolder.wait_to_write(take self) -> StoreFolder {
   @lock = turns.wait_to_write(@folder, @pages)
   @allow_for_other_writers()
-  @stop_if_replaced()
+  @if_replaced_drop_journal_and_stop()
 
   // A writer that was killed may have made or removed the journal without syncing the folder.
   @sync()
@@ -117,83 +111,20 @@ fn StoreFolder.wait_to_write(take self) -> StoreFolder {
 pub fn StoreFolder.look_as_reader<E>(self, look: fn(take StoreFolder) fails E) {
   {
     found = find(@path, :read_only)
-    @stop_if_replaced()
+    @if_replaced_drop_journal_and_stop()
     look(found else fail Replaced {})
   } catch e {
-    @stop_if_replaced()
+    @if_replaced_drop_journal_and_stop()
     fail e
   }
 }
 
-// Other writers may have had turns since the store was found, and their writes aren't a restore.
-// Their journals outlast their writes, so they leave either a journal, or a folder that has changed
-// since the pages did.
-fn StoreFolder.allow_for_other_writers(edit self) {
-  now = file_details.metadata_of(@pages)
-  if @has_journal() or now.changed <= file_details.metadata_of(@folder).modified {
-    @mark = :unwritten(now)
-  }
-}
-
-fn is_same(found: io.Stat?, held: io.Stat?) -> Bool {
-  found is some(first) and held is some(second) and first.is_same_file(second)
-}
-
-fn StoreFolder.has_own_pages(self) -> Bool { is_same(@folder.stat(@pages_name), @pages.stat()) }
-
-fn StoreFolder.is_in_place(self) -> Bool {
-  is_same(io.stat("{@path}/"), @folder.stat()) and @has_own_pages()
-}
-
-// `cp -p` can leave the size and the modification time as they were, but not `changed`. New
-// permissions or a new hard link move that too, and do no harm.
-fn is_rewritten(was: Metadata, now: Metadata) -> Bool {
-  (now.size, now.modified) != (was.size, was.modified)
-    or (now.changed != was.changed
-      and (now.mode, now.user, now.group, now.links) == (was.mode, was.user, was.group, was.links))
-}
-
-fn StoreFolder.is_overwritten(self) -> Bool {
-  match @mark {
-    :unwritten(was) => is_rewritten(was, file_details.metadata_of(@pages))
-    :first_page(page) => @pages.read_exact(0, page.size) != page
-  }
-}
-
-// If the store's files were replaced, this also takes away the command's journal, which would ruin
-// the new ones. A folder that was moved keeps it, along with the pages that it's for.
-pub fn StoreFolder.stop_if_replaced(self) {
-  claim if succeeds { io.Folder.remove never called }
-  claim before io.Folder.remove(_, _, _) {
-    (StoreFolder.is_overwritten returned true or StoreFolder.has_own_pages returned false)
-      and @own_journal is some(own)
-      and last io.Folder.stat(_, name) returned found
-      and name == journal_name
-      and found == own
-  }
-
-  claim never uses files except [files.read, io.Folder.remove]
-
-  if @is_in_place() and not @is_overwritten() { return }
-  if (@is_overwritten() or not @has_own_pages())
-      and @own_journal is some(saved)
-      and @folder.stat(journal_name) == saved {
-    @folder.remove(journal_name)
-  }
-
-  fail Replaced {}
-}
-
-// What has been removed can't be synced or added to, and that's then the failure to report.
-fn StoreFolder.fail_with(self, failure: io.Error) {
-  if failure.reason is :missing { @stop_if_replaced() }
-  fail failure
-}
-
-// A writer never gets bytes that were copied over its pages, which would look like damage.
 pub fn StoreFolder.read_page(self, number: Size) -> List<u8> {
   found = @pages.read_exact(number * page_size, page_size)
-  if @access is :writable and (found is none or @is_overwritten()) { @stop_if_replaced() }
+  if @access is :writable and (found is none or @is_overwritten()) {
+    @if_replaced_drop_journal_and_stop()
+  }
+
   found else fail Damaged { problem: "the file is cut short" }
 }
 
@@ -215,15 +146,9 @@ pub fn StoreFolder.put_back(edit self, pages: Map<Size, List<u8>>, page_count: S
 
 // Cuts off the pages past this many, and syncs the file.
 pub fn StoreFolder.shorten(self, page_count: Size) {
-  @stop_if_replaced()
+  @if_replaced_drop_journal_and_stop()
   @pages.resize(page_count * page_size)
   @sync_pages()
-}
-
-fn StoreFolder.begin_writing(edit self, pages: Map<Size, List<u8>>) {
-  first_page = if pages.get(0) is some(page) { copy page } else { @read_page(0) }
-  @stop_if_replaced()
-  @mark = :first_page(first_page)
 }
 
 fn StoreFolder.write_pages(self, pages: Map<Size, List<u8>>) {
@@ -255,13 +180,15 @@ fn StoreFolder.write_pages(self, pages: Map<Size, List<u8>>) {
 
 fn StoreFolder.sync_pages(self) {
   @to_sync.sync()
-  @stop_if_replaced()
+  @if_replaced_drop_journal_and_stop()
 }
 
 pub fn StoreFolder.has_journal(self) -> Bool { @folder.exists(journal_name) }
 
 pub fn StoreFolder.read_journal(self) -> List<u8>? {
-  @folder.read(journal_name) catch io.Error { reason: :missing, .. } { return none }
+  saved: List<u8>? = @folder.read(journal_name) catch io.Error { reason: :missing, .. } { none }
+  if @access is :writable { @if_replaced_drop_journal_and_stop() }
+  saved
 }
 
 // A journal has rows in it, so it has the permissions of `pages` from the start.
@@ -290,12 +217,12 @@ pub fn StoreFolder.save_journal(edit self, saved: [u8]) {
     @folder.stage(@pages_name, saved, at: draft_name, mode: 0o600, durable: false)
     @folder.sync(draft_name)
     draft = @folder.stat(draft_name)
-    @stop_if_replaced()
+    @if_replaced_drop_journal_and_stop()
     @folder.rename(draft_name, journal_name, durable: false)
     @own_journal = draft
   } catch e {
     @folder.remove(draft_name, durable: false)
-    @stop_if_replaced()
+    @if_replaced_drop_journal_and_stop()
     fail e
   }
 
@@ -320,7 +247,10 @@ pub fn StoreFolder.remove_leftovers(self) {
     every io.Folder.remove(_, name, _) returned _ { name == draft_name }
   }
 
-  @stop_if_replaced()
+  @if_replaced_drop_journal_and_stop()
   _ = file_changes.remove_temps(@path) catch e { @fail_with(e) }
   if @folder.exists(draft_name) { @folder.remove(draft_name) }
 }
+
+// Ends a writer's turn. This fails unless its change is in the store that was named.
+pub fn StoreFolder.finish_change(take self) { @if_replaced_drop_journal_and_stop() }
