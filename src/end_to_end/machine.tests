@@ -22,6 +22,11 @@ pub fn refused(exit_code: Int, message: Str) -> CommandResult {
   CommandResult { exit_code, stderr: "rowdiff: {message}\n" }
 }
 
+// Uses the machine's files directly, as another program would.
+pub fn on_machine<T>(use_files: fn() -> T fails io.Error) -> T {
+  main_host().run_function(() => use_files() catch e { panic("{e}") })
+}
+
 pub fn files_in(folder: Str) -> Map<Text, List<u8>> {
   var files = main_host().edit_disk(disk => copy disk.files)
   files.retain((path, _) => path.starts_with("{folder}/"))
@@ -60,11 +65,9 @@ pub fn result_of(process: HostProcess) -> CommandResult {
 
 // Has the store alone, as a running change does, until the result is dropped.
 pub fn hold_store() -> io.File {
-  main_host().edit_disk((edit disk) => {
-    with Fs, Disk, FileInfo, FileControl = edit disk {
-      folder = io.Folder.open_to_edit("s") catch e { panic("{e}") }
-      expect FileControl.flock(folder.handle, :exclusive) is :done
-      io.File.of(folder.into_handle(), "s")
-    }
+  on_machine(() => {
+    folder = io.Folder.open_to_edit("s")
+    expect FileControl.flock(folder.handle, :exclusive) is :done
+    io.File.of(folder.into_handle(), "s")
   })
 }

@@ -4,23 +4,16 @@ import io
 import system
 import unix { Metadata }
 import server/scenarios { main_host, read_file_bytes, write_file }
-import ./machine { files_in, max_operations, run_paused, with_store }
+import ./machine { files_in, max_operations, on_machine, run_paused, with_store }
 import ./stores { Change, history }
 
 fn metadata_of(path: Str) -> Metadata? {
-  main_host().edit_disk((edit disk) => {
-    with Fs, Disk, FileInfo, FileControl = edit disk {
-      file_details.metadata(system.any_path(path), true) catch e { panic("{e}") }
-    }
-  })
+  on_machine(() => file_details.metadata(system.any_path(path), true))
 }
 
 fn set_permissions(mode: Int, group: Int) {
-  main_host().edit_disk((edit disk) => {
-    with Fs, Disk, FileInfo, FileControl = edit disk {
-      folder = io.Folder.open_to_edit("s") catch e { panic("{e}") }
-      file_details.set_metadata(folder, "pages", mode: mode, group: group) catch e { panic("{e}") }
-    }
+  on_machine(() => {
+    file_details.set_metadata(io.Folder.open_to_edit("s"), "pages", mode: mode, group: group)
   })
 }
 

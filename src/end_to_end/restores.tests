@@ -1,9 +1,10 @@
 // A restore stops a change, and isn't touched by it.
 import io
+import system
 import server/scenarios { CommandResult, main_host, remove_file, run_command, wait, write_file }
 import ./machine {
-  files_in, hold_store, max_operations, output_of, refused, result_of, run_paused, start_waiting,
-  with_store,
+  files_in, hold_store, max_operations, on_machine, output_of, refused, result_of, run_paused,
+  start_waiting, with_store,
 }
 import ./stores { Change, interrupt_a_change, leave_free_pages }
 
@@ -13,12 +14,7 @@ fn remove_files(folder: Str) {
 
 fn remove_folder(name: Str) {
   remove_files(name)
-  main_host().edit_disk((edit disk) => {
-    with Fs, Disk, FileInfo, FileControl = edit disk {
-      here = io.Folder.open_to_edit(".") catch e { panic("{e}") }
-      expect FileControl.remove_folder_in(here.handle, name) is :done | :failed(:missing)
-    }
-  })
+  on_machine(() => io.remove(system.any_path(name)))
 }
 
 type Upset = removed | moved | folder_replaced | files_replaced | files_overwritten
@@ -29,12 +25,7 @@ fn Upset.happen(self, backup: Map<Text, List<u8>>) {
     :removed | :folder_replaced => remove_folder("s")
     :moved => {
       remove_folder("old")
-      main_host().edit_disk((edit disk) => {
-        with Fs, Disk, FileInfo, FileControl = edit disk {
-          here = io.Folder.open_to_edit(".") catch e { panic("{e}") }
-          expect FileControl.rename_new_in(here.handle, "s", here.handle, "old") is :done
-        }
-      })
+      on_machine(() => io.rename_new("s", "old"))
     }
     :files_replaced => remove_files("s")
     :files_overwritten => if files_in("s").has("s/journal") { remove_file("s/journal") }
