@@ -4,7 +4,7 @@ import server/scenarios { check_all_or_nothing, read_file_bytes }
 import ../catalog
 import ../main
 import ./machine { output_of, with_store }
-import ./stores { import_hub, leave_free_pages }
+import ./stores { put_hub, leave_free_pages }
 
 test "whatever fails as a store is made, it's whole or isn't there" with scenarios {
   scenarios.run(main.main, autostart: false, () => check_all_or_nothing("s init", reads: [
@@ -21,7 +21,7 @@ test "whatever fails, a row that grows the file is there or isn't" with scenario
 
 test "whatever fails as an anchor is hidden, no dependent is stranded" with scenarios {
   with_store(() => {
-    import_hub()
+    put_hub()
     check_all_or_nothing("s put hub other", reads: ["s export", "s check"])
   })
 }
@@ -52,7 +52,7 @@ test "whatever fails as an import picks new anchors, it's all there or none is" 
 
 test "whatever fails as a store is packed, it's as it was or it's packed" with scenarios {
   with_store(() => {
-    import_hub()
+    put_hub()
     leave_free_pages()
     check_all_or_nothing("s pack", reads: ["s export", "s check", "s list", "s report"])
   })

@@ -2,12 +2,12 @@
 import server/scenarios { CommandResult, read_file_bytes, run_command, write_file }
 import ../catalog
 import ./machine { output_of, with_store }
-import ./stores { Change, history, import_hub, interrupt_a_change }
+import ./stores { Change, history, put_hub, interrupt_a_change }
 
 test "a changed or missing byte is found, and is never read as a row" (position: u32, cuts: Bool)
     with scenarios {
   with_store(() => {
-    import_hub()
+    put_hub()
     _ = output_of("put long", catalog.prose(8, 5000))
     _ = output_of("remove long")
     rows = output_of("export")
@@ -95,7 +95,7 @@ test "a journal is either undone into a sound store, or left with its pages as t
 
     is_sound = run_command("s check").exit_code == 0
     expect is_sound or journal_from != pages_from
-    expect run_command(made.arguments).exit_code == if is_sound { 0 } else { 3 }
+    expect run_command("s {made.arguments}").exit_code == if is_sound { 0 } else { 3 }
     if is_sound {
       expect output_of("check") == "ok\n" and read_file_bytes("s/journal") is none
     } else {

@@ -36,8 +36,8 @@ pub fn files_in(folder: Str) -> Map<Text, List<u8>> {
 // No command in these tests makes this many file operations.
 pub const max_operations = 400
 
-// Runs a command, and calls `meanwhile` just before the file operation with this number. Returns
-// both results, or none if the command has fewer operations.
+// Runs a command on `s`, and calls `meanwhile` just before the file operation with this number.
+// Returns both results, or none if the command has fewer operations.
 pub fn run_paused<T>(
   arguments: Str,
   operation: Size,
@@ -45,11 +45,11 @@ pub fn run_paused<T>(
 ) -> (CommandResult, T)? {
   expect operation < max_operations
   (ran, paused) =
-    sim.pause_at_file_operation(operation, 1m, () => run_command(arguments), _ => meanwhile())
+    sim.pause_at_file_operation(operation, 1m, () => run_command("s {arguments}"), _ => meanwhile())
   (ran, try paused)
 }
 
-// Starts a command, and lets it run until it has to wait.
+// Starts a command on `s`, and lets it run until it has to wait.
 pub fn start_waiting(arguments: Str) -> HostProcess {
   process = start_command("s {arguments}")
   wait(300ms)

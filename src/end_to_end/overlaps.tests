@@ -2,27 +2,20 @@
 import server/scenarios { check_concurrent, wait, write_file }
 import ../catalog
 import ./machine { hold_store, output_of, result_of, start_waiting, with_store }
-import ./stores { Change, history, interrupt_a_change, leave_free_pages }
+import ./stores { Change, history, interrupt_a_change, leave_free_pages, write_edits }
 
-table Concurrent | arguments: Str {
-  add            | "s put b two"
-  replace        | "s put a three"
-  remove         | "s remove a"
-  import         | "s import in"
-  read           | "s export"
-  pack           | "s pack"
-}
-
-test "two commands at once act as if one ran after the other" (
-  first: Concurrent,
-  second: Concurrent,
-) with scenarios {
+test "two commands at once act as if one ran after the other" with scenarios {
   set_time_limit(120s)
+
+  // These are a reader, and the changes that contend for the rows `a` and `spoke1`.
+  rivals =
+    ["s export"] + [Change.add, :replace, :remove, :import, :pack].map(made => "s {made.arguments}")
+  (first, second) = (each(rivals), each(rivals))
   with_store(() => {
-    _ = output_of("put a one")
+    _ = output_of("put spoke1 one")
     leave_free_pages()
-    write_file("in", "a\tfour\nb\tfive\n")
-    check_concurrent(first.arguments, second.arguments, reads: ["s export", "s check"])
+    write_edits()
+    check_concurrent(first, second, reads: ["s export", "s check"])
   })
 }
 
@@ -36,7 +29,7 @@ test "a reader that starts while any change is waiting sees that change" with sc
 
     held = hold_store()
     earlier = List.filled_by(readers, _ => start_waiting("report"))
-    writer = start_waiting(made.arguments[2..])
+    writer = start_waiting(made.arguments)
     writer.close_input()
     wait(300ms)
     later = start_waiting("report")

@@ -2,11 +2,11 @@
 import server/scenarios { read_file_bytes, run_command }
 import ../catalog
 import ./machine { output_of, refused, with_store }
-import ./stores { import_hub }
+import ./stores { put_hub }
 
 test "the remedy is reported, with what each would take" with scenarios {
   with_store(() => {
-    import_hub()
+    put_hub()
 
     // Hidden, it's 300 bytes and deltas of 4, 4 and 7. Promoted, the deltas would be 106 and
     // 103, which are over half of 200, so all three rows would be whole.
@@ -61,7 +61,7 @@ test "a small catalog goes through both remedies, and is listed" with scenarios 
 test "the listing and the report, worked by hand" with scenarios {
   with_store(() => {
     expect output_of("report").contains("saved bytes                  0\n")
-    import_hub()
+    put_hub()
     _ = output_of("remove hub")
     _ = output_of("put a", catalog.prose(7, 100))
     _ = output_of("put b", catalog.prose(7, 100) + "!")

@@ -6,7 +6,7 @@ import ./machine {
   files_in, hold_store, max_operations, on_machine, output_of, refused, result_of, run_paused,
   start_waiting, with_store,
 }
-import ./stores { Change, interrupt_a_change, leave_free_pages }
+import ./stores { Change, interrupt_a_change, leave_free_pages, write_edits }
 
 fn remove_files(folder: Str) {
   for path, _ in files_in(folder) { remove_file(path) }
@@ -53,10 +53,10 @@ test "wherever a change has got to, a restore stops it and isn't touched by it" 
     if was_cut_short { interrupt_a_change() }
 
     (files_before, rows_before) = (files_in("s"), output_of("export"))
-    done = run_command(made.arguments)
+    done = run_command("s {made.arguments}")
     (files_after, rows_after) = (files_in("s"), output_of("export"))
     upset.happen(backup)
-    as_if_later = (run_command(made.arguments), files_in("s"))
+    as_if_later = (run_command("s {made.arguments}"), files_in("s"))
 
     for operation in 1..=max_operations {
       Upset.folder_replaced.happen(files_before)
@@ -109,8 +109,9 @@ test "a restore stops a change that's waiting, and a waiting reader sees the bac
     _ = output_of("put Ruby good")
     backup = files_in("s")
     _ = output_of("put Ruby bad")
+    write_edits()
     held = hold_store()
-    (reader, writer) = (start_waiting("get Ruby"), start_waiting(made.arguments[2..]))
+    (reader, writer) = (start_waiting("get Ruby"), start_waiting(made.arguments))
     writer.close_input()
     upset.happen(backup)
     _ = take held

@@ -1,11 +1,11 @@
 // States that the tests put the store `s` in, and changes that they then make to it.
-import server/scenarios { main_host, read_file_bytes, run_command }
+import server/scenarios { main_host, read_file_bytes, run_command, write_file }
 import ../catalog
 import ../store_folder
 import ./machine { output_of }
 
 // The anchor `hub` has three parts, and each of its dependents has two of them.
-pub fn import_hub() {
+pub fn put_hub() {
   parts = List.filled_by(3, seed => catalog.prose(seed, 100))
   _ = output_of("put hub", parts.join(""))
   for i in 0..3 { _ = output_of("put spoke{i}", parts[i] + parts[(i + 1) % 3]) }
@@ -29,7 +29,8 @@ fn snapshot() -> Snapshot {
 
 // Rows and anchors are replaced, a chain is rewritten in place, and the file grows and frees pages.
 pub fn history() -> List<Snapshot> {
-  import_hub()
+  write_edits()
+  put_hub()
   _ = output_of("put long", catalog.prose(8, 5000))
   [
     ("put spoke0", catalog.prose(0, 100)),
@@ -49,10 +50,16 @@ pub fn interrupt_a_change() {
   expect read_file_bytes("s/journal") is not none
 }
 
+// What follows `s` on the command line. Each of these works on the store that `history` leaves.
 pub table Change | arguments: Str {
-  add            | "s put a one"
-  replace        | "s put spoke1 two"
-  remove         | "s remove long"
-  nothing        | "s import"
-  pack           | "s pack"
+  add            | "put a one"
+  replace        | "put spoke1 two"
+  remove         | "remove spoke1"
+  remove_long    | "remove long"
+  import         | "import edits.tsv"
+  nothing        | "import"
+  pack           | "pack"
 }
+
+// The input of `Change.import`, which has the rows that `add` and `replace` put.
+pub fn write_edits() { write_file("edits.tsv", "spoke1\tfour\na\tfive\n") }
