@@ -4,9 +4,11 @@ import ./store_folder { Access, take_turn }
 
 with Fs, Disk, FileInfo, FileControl = FakeDisk.new()
 
+fn open_chains(access: Access) -> Chains { open(take_turn("store", access)) }
+
 fn new_chains() -> Chains {
   create("store", ["first".bytes])
-  open(take_turn("store", :writable))
+  open_chains(:writable)
 }
 
 table Length  | size: Size {
@@ -49,7 +51,7 @@ test "chains keep their strings, and each page is in just one chain" (steps: Lis
       }
       :reopen => {
         chains.commit()
-        chains = open(take_turn("store", :writable))
+        chains = open_chains(:writable)
       }
     }
   }
@@ -67,19 +69,19 @@ test "freed pages are wiped, and used again before the file grows" {
   var chains = new_chains()
   chains.write(1, "secret".repeat(2000))
   chains.commit()
-  chains = open(take_turn("store", :writable))
+  chains = open_chains(:writable)
   chains.write(1, "")
   chains.commit()
   expect not Fs.files["store/pages"].contains("secret")
 
-  chains = open(take_turn("store", :writable))
+  chains = open_chains(:writable)
   expect [chains.add(), chains.add(), chains.add()] == [2, 3, 4]
 }
 
 test "a file that has lost whole pages is damaged" {
   new_chains().commit()
   Fs.files["store/pages"].truncate(page_size)
-  expect open(take_turn("store", :read_only)) fails Damaged {
+  expect open_chains(:read_only) fails Damaged {
     problem: "the file has 1 pages, and should have 3",
   }
 }
@@ -92,9 +94,7 @@ test "a chain that runs in a circle is damage" {
 
 test "a file in another format is refused" {
   page_file.create("store", ["rowdiff 2\n".bytes])
-  expect open(take_turn("store", :read_only)) fails Damaged {
-    problem: "the file isn't in this format",
-  }
+  expect open_chains(:read_only) fails Damaged { problem: "the file isn't in this format" }
 }
 
 test "a ledger of several pages moves along as the file grows, and each of them is checked" {
@@ -105,31 +105,35 @@ test "a ledger of several pages moves along as the file grows, and each of them 
   earlier = copy Fs.files["store/pages"]
   expect earlier.size == (1 + 1100 + 2) * page_size
 
-  chains = open(take_turn("store", :writable))
+  chains = open_chains(:writable)
   expect chains.read(1) == long
   chains.write(1, long[1..])
   chains.commit()
-  expect open(take_turn("store", :read_only)).read(1) == long[1..]
+  expect open_chains(:read_only).read(1) == long[1..]
 
   start = each(0, 1101, 1102) * page_size
   for at in start..start + page_size { Fs.files["store/pages"][at] = earlier[at] }
-  expect open(take_turn("store", :read_only)) fails Damaged {
+  expect open_chains(:read_only) fails Damaged {
     problem: "the header and the ledger are from different commits",
   }
 }
 
-fn saved_string() -> List<u8> { open(take_turn("store", :read_only)).read(1) }
+fn saved_string() -> List<u8> { open_chains(:read_only).read(1) }
 
 data FirstHeader { page_count: Size, first_free: Size }
 FirstHeader is Bytes
 
+// The header of a store with no free pages, as it was written before there were ledgers.
+pub fn header_without_ledger(page_count: Size) -> List<u8> {
+  magic.bytes + bytes.encode(FirstHeader { page_count, first_free: no_page })
+}
+
 test "a store from before there were ledgers is read, and gets one at its next commit" {
-  header = magic.bytes + bytes.encode(FirstHeader { page_count: 2, first_free: no_page })
-  page_file.create("store", [header, link_body(no_page, "first")])
+  page_file.create("store", [header_without_ledger(2), link_body(no_page, "first")])
   earlier = copy Fs.files["store/pages"]
   expect saved_string() == "first".bytes
 
-  var chains = open(take_turn("store", :writable))
+  var chains = open_chains(:writable)
   chains.write(1, "second")
   chains.commit()
   expect saved_string() == "second".bytes
@@ -140,14 +144,14 @@ test "a store from before there were ledgers is read, and gets one at its next c
 }
 
 fn save_strings(first: Str, second: Str) {
-  var chains = open(take_turn("store", :writable))
+  var chains = open_chains(:writable)
   chains.write(1, first)
   chains.write(2, second)
   chains.commit()
 }
 
 fn strings_seen(access: Access) -> Text {
-  chains = open(take_turn("store", access))
+  chains = open_chains(access)
   "{chains.read(1).utf8_lossy()} {chains.read(2).utf8_lossy()}"
 }
 

@@ -1,14 +1,14 @@
-import bytes { Bytes }
 import file_details
 import io
 import random
 import system { FakeDisk }
 import ./catalog
+import ./chains
+import ./page_file
 import ./records as records_file
 import ./records { Key }
-import ./store_folder { take_turn }
 import ./session
-import ./page_file
+import ./store_folder { page_size, take_turn }
 
 with Fs, Disk, FileInfo, FileControl = FakeDisk.new()
 
@@ -18,7 +18,7 @@ fn change<T, E>(folder: Path, make_change: fn(edit Records) -> T fails E) -> T {
 
 fn pack_store(folder: Path) -> Packing { change(folder, (edit records) => pack(edit records)) }
 
-fn put_all(folder: Path, rows: [(Key, Text)]) {
+fn put_each(folder: Path, rows: [(Key, Text)]) {
   change(folder, (edit records) => {
     for (key, text) in rows { _ = store.put(edit records, key, text) }
   })
@@ -30,7 +30,7 @@ fn remove_row(key: Key) {
 
 fn new_store(folder: Path, rows: [(Key, Text)]) {
   records_file.create(folder)
-  put_all(folder, rows)
+  put_each(folder, rows)
 }
 
 // What the commands that only read would show of a sound store.
@@ -81,14 +81,14 @@ test "a whole row can become a difference, and new rows then find its anchor" {
   expect look_at("store").report.whole_rows == 2
   expect packed().listing == "a\t900\t900\twhole\nb\t300\t4\tdiffers from row a\n"
 
-  put_all("store", [("c", text + "!")])
+  put_each("store", [("c", text + "!")])
   expect look_at("store").listing.ends_with("c\t901\t8\tdiffers from row a\n")
 }
 
 test "if regrouping would raise the stored bytes, the rows keep their hidden copy" {
   parts = List.filled_by(3, seed => catalog.prose(seed, 100))
   new_store("store", [("hub", parts.join("")), ("long", catalog.prose(8, 9000))])
-  put_all("store", List.filled_by(3, i => ("spoke{i}", parts[i] + parts[(i + 1) % 3])))
+  put_each("store", List.filled_by(3, i => ("spoke{i}", parts[i] + parts[(i + 1) % 3])))
   for key in ["hub", "long"] { remove_row(key) }
 
   report = packed().report
@@ -120,16 +120,12 @@ test "a packed store has the permissions that it had" {
   expect (try file_details.metadata("store/pages", false)).mode % 0o1000 == 0o640
 }
 
-data FirstHeader { page_count: Size, first_free: Size }
-FirstHeader is Bytes
-
 // Makes a small store what it would have been before there were ledgers.
 fn drop_ledger() {
   file = io.read("store/pages")
-  var bodies = file.chunks(store_folder.page_size).map(page => copy page[..page_file.body_size])
+  var bodies = file.chunks(page_size).map(page => copy page[..page_file.body_size])
   _ = bodies.pop()
-  bodies[0] =
-    "rowdiff 1\n".bytes + bytes.encode(FirstHeader { page_count: bodies.size, first_free: 0 })
+  bodies[0] = chains.header_without_ledger(bodies.size)
   io.remove("store/pages")
   page_file.create("store", bodies)
 }
