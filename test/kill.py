@@ -2,19 +2,12 @@
 """Kills the built program in the middle of its commits, and runs many copies of it at once."""
 import os
 import random
-import subprocess
 import sys
 import time
 
 sys.dont_write_bytecode = True
 import catalog
-
-COMMAND = [os.environ["PROGRAM"], "store"]
-
-
-def run(*arguments):
-    return subprocess.run([*COMMAND, *arguments], stdout=subprocess.PIPE, check=True).stdout
-
+from program import run, start
 
 # Each import edits every row, so every anchor goes away.
 versions = [catalog.as_lines(catalog.rows(5, formula).items()) for formula in range(2)]
@@ -22,12 +15,12 @@ for number, version in enumerate(versions):
     with open(f"version{number}", "wb") as file:
         file.write(version)
 
-run("init")
-run("import", "version0")
+run("store", "init")
+run("store", "import", "version0")
 current = 0
 rng = random.Random(1)
 for _ in range(12):
-    child = subprocess.Popen([*COMMAND, "import", f"version{1 - current}"], stdout=subprocess.DEVNULL)
+    child = start("store", "import", f"version{1 - current}")
     while child.poll() is None and not os.path.exists("store/journal"):
         pass
     time.sleep(rng.choice([0, 0.0002, 0.002]))
@@ -35,24 +28,21 @@ for _ in range(12):
     finished = child.wait() == 0
     was_cut_short = os.path.exists("store/journal")
 
-    assert run("check") == b"ok\n"
-    seen = versions.index(run("export"))
+    assert run("store", "check") == b"ok\n"
+    seen = versions.index(run("store", "export"))
     assert seen != current or not finished
     assert seen == current or not was_cut_short
     current = seen
 
     # Even a change that changes nothing rolls the journal back.
-    run("import", f"version{current}")
+    run("store", "import", f"version{current}")
     assert not os.path.exists("store/journal")
-    assert run("export") == versions[current]
+    assert run("store", "export") == versions[current]
 
 # Twenty writers edit one family, its anchor included, and none of the edits is lost.
 rows = catalog.rows(5, current)
 edits = {key: rows[key] + "; recalled" for key in list(rows)[:20]}
-writers = [
-    subprocess.Popen([*COMMAND, "put", key, row], stdout=subprocess.DEVNULL)
-    for key, row in edits.items()
-]
+writers = [start("store", "put", key, row) for key, row in edits.items()]
 assert all(writer.wait() == 0 for writer in writers)
-assert run("export") == catalog.as_lines((rows | edits).items())
-assert run("check") == b"ok\n"
+assert run("store", "export") == catalog.as_lines((rows | edits).items())
+assert run("store", "check") == b"ok\n"

@@ -1,25 +1,11 @@
 #!/usr/bin/env python3
 """Times the built program on catalogs that have one long row, cut from their own export."""
-import os
-import resource
 import shutil
-import subprocess
 import sys
 
 sys.dont_write_bytecode = True
 import catalog
-
-
-def run(store, *arguments, input=b""):
-    command = [os.environ["PROGRAM"], store, *arguments]
-    done = subprocess.run(command, input=input, stdout=subprocess.PIPE, check=True, timeout=60)
-    return done.stdout
-
-
-def seconds(store, *arguments, input=b""):
-    before = resource.getrusage(resource.RUSAGE_CHILDREN).ru_utime
-    run(store, *arguments, input=input)
-    return resource.getrusage(resource.RUSAGE_CHILDREN).ru_utime - before
+from program import new_store, run, seconds
 
 
 def measure(store):
@@ -43,8 +29,7 @@ for name, rows, long_rows in [
     ("shades", catalog.lipsticks(160), [("backup", None), ("lipstick-0-D", None), ("!", 200_000)]),
     ("products", catalog.small_products(2000), [("!", 20_000), ("10-4!", 1_000_000), ("~", None)]),
 ]:
-    run(name, "init")
-    run(name, "import", input=catalog.as_lines(rows))
+    new_store(name, rows)
     plain = measure(name)
     for key, size in long_rows:
         store = shutil.copytree(name, f"{name} with {key}")

@@ -3,48 +3,17 @@
 import os
 import random
 import shutil
-import subprocess
 import sys
 import time
 
 sys.dont_write_bytecode = True
 import catalog
-
-PROGRAM = os.environ["PROGRAM"]
-
-
-def run(store, *arguments, input=b""):
-    command = [PROGRAM, store, *arguments]
-    return subprocess.run(command, input=input, stdout=subprocess.PIPE, check=True).stdout
-
-
-def start(store, *arguments):
-    return subprocess.Popen([PROGRAM, store, *arguments], stdout=subprocess.DEVNULL)
-
-
-def report(store):
-    lines = run(store, "report").decode().splitlines()
-    return {line[:16].strip(): int(line[16:30].replace(",", "")) for line in lines}
+from program import new_store, report, run, seconds, start
 
 
 def pages(store):
     with open(f"{store}/pages", "rb") as file:
         return file.read()
-
-
-def new_store(store, *imports):
-    run(store, "init")
-    for changes in imports:
-        run(store, "import", input=catalog.as_lines(changes))
-
-
-def processor_seconds(work):
-    def so_far():
-        return os.times().children_user + os.times().children_system
-
-    before = so_far()
-    work()
-    return so_far() - before
 
 
 def products(count, formula):
@@ -76,7 +45,8 @@ def pack(store):
 
 # The catalog arrives or is edited in several orders, and packs to the same few bytes.
 first, second = products(2000, formula=0), products(2000, formula=1)
-import_time = processor_seconds(lambda: new_store("imported", second))
+run("imported", "init")
+import_time = seconds("imported", "import", input=catalog.as_lines(second), with_system=True)
 imported = report("imported")
 histories = {
     "edited in key order": [first, second],
@@ -91,7 +61,7 @@ for history, imports in histories.items():
 
 # Packing again changes nothing, and is as much work as the first time.
 packed = pages("shuffled")
-pack_time = processor_seconds(lambda: run("shuffled", "pack"))
+pack_time = seconds("shuffled", "pack", with_system=True)
 assert pages("shuffled") == packed
 assert pack_time < 2 * import_time, (pack_time, import_time)
 

@@ -5,13 +5,11 @@ import os
 import pathlib
 import signal
 import subprocess
+import sys
 
-PROGRAM = os.environ["PROGRAM"]
-
-
-def run(store, *arguments, input=b""):
-    command = [PROGRAM, store, *arguments]
-    return subprocess.run(command, input=input, stdout=subprocess.PIPE, check=True).stdout
+sys.dont_write_bytecode = True
+import program
+from program import run
 
 
 def shell(command):
@@ -40,7 +38,7 @@ def is_locked(folder):
 def import_during(command):
     """Runs a shell command during an import. Returns the import's exit code and output."""
     child = subprocess.Popen(
-        [PROGRAM, "s", "import", "big.tsv"], stdout=subprocess.PIPE, stderr=subprocess.STDOUT
+        [program.PATH, "s", "import", "big.tsv"], stdout=subprocess.PIPE, stderr=subprocess.STDOUT
     )
     while child.poll() is None and not is_locked("s"):
         pass

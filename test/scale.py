@@ -2,21 +2,11 @@
 """Runs the built program on far more rows than a real catalog has, and on very long ones."""
 import os
 import random
-import subprocess
 import sys
 
 sys.dont_write_bytecode = True
 import catalog
-
-
-def run(store, *arguments, input=b""):
-    command = [os.environ["PROGRAM"], store, *arguments]
-    return subprocess.run(command, input=input, stdout=subprocess.PIPE, check=True).stdout
-
-
-def report(store):
-    lines = run(store, "report").decode().splitlines()
-    return {line[:16].strip(): int(line[16:30].replace(",", "")) for line in lines}
+from program import report, run, seconds
 
 
 def load(store, rows, changes):
@@ -62,9 +52,7 @@ def seconds_to_import(products):
     changes = catalog.small_products(products)
     random.Random(4).shuffle(changes)
     run(f"{products} products", "init")
-    start = os.times().children_user
-    run(f"{products} products", "import", input=catalog.as_lines(changes))
-    return os.times().children_user - start
+    return seconds(f"{products} products", "import", input=catalog.as_lines(changes))
 
 
 # Eight times the rows take about 9 times as long. Comparing every pair would take 64 times.
