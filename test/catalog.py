@@ -32,14 +32,18 @@ def rows(products, formula=0):
     return made
 
 
-def small_products(products):
-    """Returns 8 rows for each product: 400 bytes of common wording, 240 of its own, and a shade."""
+def small_products(products, formula=None, key="{product}-{shade}"):
+    """Returns 8 rows for each product: 400 bytes of common wording, 240 of its own, and a shade.
+
+    Each formula gives the products other text of their own.
+    """
     wording = words("wording", 100)[:400]
-    return [
-        (f"{product}-{shade}", f"{wording}{words(product, 60)[:240]}shade {shade}")
-        for product in range(products)
-        for shade in range(8)
-    ]
+    made = []
+    for product in range(products):
+        own = words(product if formula is None else f"{product} {formula}", 60)[:240]
+        for shade in range(8):
+            made.append((key.format(product=product, shade=shade), f"{wording}{own}shade {shade}"))
+    return made
 
 
 def as_lines(pairs):
@@ -60,7 +64,7 @@ def formulas(count, period):
     return made
 
 
-def lipsticks(products):
+def same_wording(products):
     """Returns 240 rows for each product, which all have the same 600 bytes of wording."""
     about = " ".join(map(str, range(1000, 1120)))
     return [
@@ -73,3 +77,8 @@ def lipsticks(products):
         for language in LANGUAGES
         for country in COUNTRIES
     ]
+
+
+def short_rows(count):
+    """Returns rows of about 30 bytes, which differ by a number."""
+    return [(f"{n}", f"Velvet Matte Lipstick, shade {n}") for n in range(count)]

@@ -26,7 +26,11 @@ def measure(store):
 # By its key, the long row can be the anchor of the others, or a dependent in a family that's often
 # reviewed. A size of None is the whole export.
 for name, rows, long_rows in [
-    ("shades", catalog.lipsticks(160), [("backup", None), ("lipstick-0-D", None), ("!", 200_000)]),
+    (
+        "shades",
+        catalog.same_wording(160),
+        [("backup", None), ("lipstick-0-D", None), ("!", 200_000)],
+    ),
     ("products", catalog.small_products(2000), [("!", 20_000), ("10-4!", 1_000_000), ("~", None)]),
 ]:
     new_store(name, rows)

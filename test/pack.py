@@ -16,15 +16,9 @@ def pages(store):
         return file.read()
 
 
-def products(count, formula):
-    """Returns 8 shades of each product, keyed from 0-P0000. A formula has its own text for each."""
-    wording = catalog.words("wording", 100)[:400]
-    owns = [catalog.words(f"{product} {formula}", 60)[:240] for product in range(count)]
-    return [
-        (f"{shade}-P{product:04}", f"{wording}{own}shade {shade}")
-        for shade in range(8)
-        for product, own in enumerate(owns)
-    ]
+def by_shade(products, formula):
+    """Returns small products a shade at a time, keyed from 0-P0000."""
+    return sorted(catalog.small_products(products, formula, key="{shade}-P{product:04}"))
 
 
 def pack(store):
@@ -44,7 +38,7 @@ def pack(store):
 
 
 # The catalog arrives or is edited in several orders, and packs to the same few bytes.
-first, second = products(2000, formula=0), products(2000, formula=1)
+first, second = by_shade(2000, formula=0), by_shade(2000, formula=1)
 run("imported", "init")
 import_time = seconds("imported", "import", input=catalog.as_lines(second), with_system=True)
 imported = report("imported")
@@ -66,7 +60,7 @@ assert pages("shuffled") == packed
 assert pack_time < 2 * import_time, (pack_time, import_time)
 
 # A kill during the commit leaves the store as it was or packed, and the next change tidies up.
-new_store("loose", products(200, formula=0), products(200, formula=1))
+new_store("loose", by_shade(200, formula=0), by_shade(200, formula=1))
 rows = run("loose", "export")
 shutil.copytree("loose", "tight")
 outcomes = [(report("loose"), pages("loose")), (pack("tight"), pages("tight"))]

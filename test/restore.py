@@ -8,6 +8,7 @@ import subprocess
 import sys
 
 sys.dont_write_bytecode = True
+import catalog
 import program
 from program import run
 
@@ -18,10 +19,6 @@ def shell(command):
 
 def files_in(folder):
     return {path.name: path.read_bytes() for path in pathlib.Path(folder).glob("*")}
-
-
-def lipsticks(count):
-    return "".join(f"{n}\tVelvet Matte Lipstick, shade {n}\n" for n in range(count)).encode()
 
 
 def is_locked(folder):
@@ -51,7 +48,7 @@ def import_during(command):
     return child.returncode, printed
 
 
-pathlib.Path("big.tsv").write_bytes(lipsticks(60_000))
+pathlib.Path("big.tsv").write_bytes(catalog.as_lines(catalog.short_rows(60_000)))
 REFUSED = (4, "rowdiff: s was removed, moved or replaced before the change was saved\n")
 for restore in [
     "rm -r s; cp -r backup s",
@@ -60,12 +57,12 @@ for restore in [
     "cp backup/* s",
     "cp -p backup/* s",
 ]:
-    for later_rows in [b"", b"Ruby\tbad\n", b"Ruby\tbad\n" + lipsticks(1000)]:
+    for later_rows in [[], [("Ruby", "bad")], [("Ruby", "bad")] + catalog.short_rows(1000)]:
         shell("rm -rf s old backup")
         run("s", "init")
         run("s", "put", "Ruby", "good")
         shell("cp -a s backup")
-        run("s", "import", input=later_rows)
+        run("s", "import", input=catalog.as_lines(later_rows))
         rows = run("s", "export")
 
         outcome = import_during(restore)
