@@ -1,11 +1,11 @@
 // An anchor with its dependents, and the ways to store the same rows in fewer bytes.
 import xxh
 import ./damage { Damaged }
-import ./delta { Encoder }
+import ./differences { Encoder }
 import ./records { Anchor, Key }
 import ./samples { Grouping }
 
-pub data Dependent { key: Key, delta: List<u8> }
+pub data Dependent { key: Key, difference: List<u8> }
 pub data Family { anchor: Anchor, dependents: List<Dependent> }
 
 // Each heir that's tried has every other dependent re-encoded against it.
@@ -19,7 +19,7 @@ const anchor_overhead = 200
 
 // The bytes that a family takes. The claims use these two, which can't overflow.
 pub spec fn size_of(family: Family) -> Int {
-  family.anchor.text.size + family.dependents.sum(dependent => dependent.delta.size)
+  family.anchor.text.size + family.dependents.sum(dependent => dependent.difference.size)
 }
 
 pub spec fn size_of_all(families: [Family]) -> Int { families.sum(family => size_of(family)) }
@@ -27,7 +27,7 @@ pub spec fn size_of_all(families: [Family]) -> Int { families.sum(family => size
 pub fn Family.stored_size(self) -> Int {
   claim result == size_of(self)
 
-  @anchor.text.size + @dependents.sum(dependent => dependent.delta.size)
+  @anchor.text.size + @dependents.sum(dependent => dependent.difference.size)
 }
 
 fn stored_size_of(families: [Family]) -> Int {
@@ -48,7 +48,7 @@ pub spec fn any_has_row(families: [Family], key: Key, text: [u8]) -> Bool {
 
 pub spec fn has_dependent(anchor: [u8], dependents: [Dependent], key: Key, text: [u8]) -> Bool {
   any dependent in dependents {
-    dependent.key == key and delta.spelled(anchor, dependent.delta) == text
+    dependent.key == key and differences.spelled(anchor, dependent.difference) == text
   }
 }
 
@@ -64,40 +64,41 @@ pub spec fn copies_in_all(families: [Family], key: Key) -> Int {
 // Every difference fits the anchor, so nothing here has a reason to fail.
 pub spec fn is_sound(family: Family) -> Bool {
   every dependent in family.dependents {
-    delta.spelled(family.anchor.text, dependent.delta) is not none
+    differences.spelled(family.anchor.text, dependent.difference) is not none
   }
 }
 
 // Every difference fits the anchor, and spells a row that a list has room for.
 pub spec fn is_readable(family: Family) -> Bool {
   every dependent in family.dependents {
-    delta.spelled(family.anchor.text, dependent.delta) is some(row) and row.size <= 1 << 48
+    differences.spelled(family.anchor.text, dependent.difference) is some(row)
+      and row.size <= 1 << 48
   }
 }
 
 // No difference takes more than half the size of its row.
 pub spec fn is_lean(family: Family) -> Bool {
   every dependent in family.dependents {
-    delta.spelled(family.anchor.text, dependent.delta) is some(row)
-      and 2 * dependent.delta.size <= row.size
+    differences.spelled(family.anchor.text, dependent.difference) is some(row)
+      and 2 * dependent.difference.size <= row.size
   }
 }
 
-pub fn rebuild(anchor: Anchor, changes: [u8]) -> List<u8> {
-  claim fails == (delta.spelled(anchor.text, changes) is none)
-  claim if succeeds { delta.spelled(anchor.text, changes) == result }
+pub fn rebuild(anchor: Anchor, difference: [u8]) -> List<u8> {
+  claim fails == (differences.spelled(anchor.text, difference) is none)
+  claim if succeeds { differences.spelled(anchor.text, difference) == result }
 
-  delta.apply(anchor.text, changes)
+  differences.apply(anchor.text, difference)
     else fail Damaged { problem: "a difference doesn't fit its anchor" }
 }
 
-// How many changes the family can have before its next review. That reads every row, so each change
+// How many edits the family can have before its next review. That reads every row, so each edit
 // pays a bounded share if it waits for half as many as there are rows. A very long row counts as
 // many.
-pub fn Family.changes_between_reviews(self) -> Size {
+pub fn Family.edits_between_reviews(self) -> Size {
   @dependents.size / 2 + @dependents.sum(dependent => {
-    text = rebuild(@anchor, dependent.delta)
-    if delta.is_far_longer(text, @anchor.text) {
+    text = rebuild(@anchor, dependent.difference)
+    if differences.is_far_longer(text, @anchor.text) {
       2 * text.size / (@anchor.text.size + 1)
     } else {
       0
@@ -130,7 +131,7 @@ fn Family.promoted(self, heir: Size) -> List<Family> {
     }
   }
 
-  text = rebuild(@anchor, @dependents[heir].delta)
+  text = rebuild(@anchor, @dependents[heir].difference)
   encoder = Encoder(text)
   var dependents = List<Dependent>(), loners = List<Family>()
   for at, dependent in @dependents {
@@ -149,10 +150,10 @@ fn Family.promoted(self, heir: Size) -> List<Family> {
     }
 
     if at == heir { continue }
-    own_text = rebuild(@anchor, dependent.delta)
-    changes = encoder.encode(own_text)
-    if 2 * changes.size <= own_text.size {
-      dependents.push(Dependent { key: dependent.key, delta: changes })
+    own_text = rebuild(@anchor, dependent.difference)
+    difference = encoder.encode(own_text)
+    if 2 * difference.size <= own_text.size {
+      dependents.push(Dependent { key: dependent.key, difference })
     } else {
       loners.push(Family {
         anchor: Anchor { text: own_text, owner: dependent.key },
@@ -181,7 +182,7 @@ fn Family.heirs(self, edited: Key?) -> List<Size> {
   if others.size <= max_heirs { return others }
 
   scattered = others.sorted_by(at => xxh.xxh64(@dependents[at].key))
-  nearest = scattered.min_by(at => @dependents[at].delta.size) else panic("there are many")
+  nearest = scattered.min_by(at => @dependents[at].difference.size) else panic("there are many")
   var heirs = copy scattered.first_items(max_heirs)
   heirs.push_unique(nearest)
   heirs
@@ -295,7 +296,7 @@ fn Family.split(self, founder: Size) -> (Family, Family) {
     }
   }
 
-  text = rebuild(@anchor, @dependents[founder].delta)
+  text = rebuild(@anchor, @dependents[founder].difference)
   encoder = Encoder(text)
   var staying = List<Dependent>(), leaving = List<Dependent>()
   for at, dependent in @dependents {
@@ -307,9 +308,9 @@ fn Family.split(self, founder: Size) -> (Family, Family) {
     }
 
     if at == founder { continue }
-    changes = encoder.encode(rebuild(@anchor, dependent.delta))
-    if 2 * changes.size <= dependent.delta.size {
-      leaving.push(Dependent { key: dependent.key, delta: changes })
+    difference = encoder.encode(rebuild(@anchor, dependent.difference))
+    if 2 * difference.size <= dependent.difference.size {
+      leaving.push(Dependent { key: dependent.key, difference })
     } else {
       staying.push(dependent)
     }
@@ -327,7 +328,7 @@ fn Family.split(self, founder: Size) -> (Family, Family) {
 fn Family.founders(self) -> List<Key> {
   seed = u64(@stored_size())
   drawn = List<Size>.filled_by(@dependents.size, at => at).sorted_by(at => {
-    xxh.xxh64(@dependents[at].key, seed) / u64(@dependents[at].delta.size + 1)
+    xxh.xxh64(@dependents[at].key, seed) / u64(@dependents[at].difference.size + 1)
   })
 
   drawn.first_items(max_founders).map(at => copy @dependents[at].key)
@@ -380,13 +381,13 @@ fn Family.try_founders(edit self) -> List<Family> {
   founded
 }
 
-spec fn delta_bytes(dependents: [Dependent]) -> Int {
-  dependents.sum(dependent => dependent.delta.size)
+spec fn difference_bytes(dependents: [Dependent]) -> Int {
+  dependents.sum(dependent => dependent.difference.size)
 }
 
 // The clusters have just these dependents, in as many bytes.
 spec fn is_divided(dependents: [Dependent], clusters: [List<Dependent>]) -> Bool {
-  clusters.sum(cluster => delta_bytes(cluster)) == delta_bytes(dependents)
+  clusters.sum(cluster => difference_bytes(cluster)) == difference_bytes(dependents)
     and every dependent: Dependent {
       dependents.has(dependent) == any cluster in clusters { cluster.has(dependent) }
     }
@@ -401,8 +402,8 @@ fn Family.clusters(self) -> List<List<Dependent>> {
   for done, dependent in @dependents {
     invariant is_divided(@dependents[..done], clusters)
 
-    is_far = 8 * dependent.delta.size > @anchor.text.size
-    at = grouping.place(if is_far { dependent.delta } else { [] })
+    is_far = 8 * dependent.difference.size > @anchor.text.size
+    at = grouping.place(if is_far { dependent.difference } else { [] })
     if at < clusters.size { clusters[at].push(dependent) } else { clusters.push([dependent]) }
   }
 
@@ -412,8 +413,8 @@ fn Family.clusters(self) -> List<List<Dependent>> {
 // The cluster's differences take more bytes than a new anchor for them would.
 fn could_pay(anchor: Anchor, cluster: [Dependent]) -> Bool {
   cluster.size > 1
-    and cluster.sum(dependent => dependent.delta.size)
-      > rebuild(anchor, cluster[0].delta).size + anchor_overhead
+    and cluster.sum(dependent => dependent.difference.size)
+      > rebuild(anchor, cluster[0].difference).size + anchor_overhead
 }
 
 // Gives new anchors to groups of dependents that have drifted away together, where that saves
@@ -432,7 +433,9 @@ pub fn Family.regroup(edit self) -> List<Family> {
   @dependents.clear()
   for at, cluster in clusters {
     invariant @anchor == undivided.anchor
-    invariant size_of(self) + size_of_all(founded) + clusters[at..].sum(each => delta_bytes(each))
+    invariant size_of(self)
+        + size_of_all(founded)
+        + clusters[at..].sum(each => difference_bytes(each))
       <= size_of(old self)
     invariant every group in founded {
       is_readable(group) and if is_lean(old self) { is_lean(group) }

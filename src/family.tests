@@ -4,7 +4,7 @@ import ./catalog
 fn family_of(anchor: [u8], rows: [Text]) -> Family {
   encoder = Encoder(anchor)
   dependents =
-    List.filled_by(rows.size, at => Dependent { key: "{at}", delta: encoder.encode(rows[at]) })
+    List.filled_by(rows.size, at => Dependent { key: "{at}", difference: encoder.encode(rows[at]) })
   Family { anchor: Anchor { text: anchor, owner: none }, dependents }
 }
 
@@ -12,7 +12,7 @@ fn rows_in(family: Family) -> Map<Text, List<u8>> {
   var rows = Map<Text, List<u8>>()
   if family.anchor.owner is some(key) { rows[key] = family.anchor.text }
   for dependent in family.dependents {
-    rows[dependent.key] = rebuild(family.anchor, dependent.delta)
+    rows[dependent.key] = rebuild(family.anchor, dependent.difference)
   }
 
   rows

@@ -102,11 +102,11 @@ fn create_longer_store() {
 test "a power cut as the file is shortened leaves all the old pages or just the new ones" {
   create_longer_store()
   (first, second) = each(("A", "B"), ("a", "b"))
-  changes = each(0..=30)
-  Disk.power_loss_after = changes
+  operations = each(0..=30)
+  Disk.power_loss_after = operations
   var is_done = true
   shorten_store(first, second) catch _ { is_done = false }
-  expect is_done or changes < 30
+  expect is_done or operations < 30
   Disk.restart(each(0..10))
 
   seen = initials(:read_only)

@@ -36,8 +36,8 @@ Anchor is Bytes
 
 // What's stored under a row's key.
 pub type Row =
-  | whole(AnchorId)                        // it owns this anchor
-  | difference(AnchorId, delta: List<u8>)  // it's a dependent of this anchor
+  | whole(AnchorId)                 // it owns this anchor
+  | difference(AnchorId, List<u8>)  // it's a dependent of this anchor
 
 Row is Bytes
 
@@ -343,8 +343,8 @@ pub fn Records.countdown(edit self, id: AnchorId) -> Size {
   @get<Size>(:countdowns, id_key(id)) else 0
 }
 
-pub fn Records.set_countdown(edit self, id: AnchorId, changes: Size) {
-  @tables.put(:countdowns, id_key(id), bytes.encode(changes))
+pub fn Records.set_countdown(edit self, id: AnchorId, edits: Size) {
+  @tables.put(:countdowns, id_key(id), bytes.encode(edits))
 }
 
 // In the order of their keys.

@@ -55,7 +55,8 @@ pub fn measure(edit records: Records) -> Report {
     invariant report.whole_rows == rows[..at].sum(pair => Int(pair.1 is :whole(_)))
     invariant report.differences == rows[..at].sum(pair => Int(pair.1 is not :whole(_)))
     invariant report.stored_bytes
-      == anchors.sum(pair => pair.1.text.size) + rows[..at].sum(pair => store.delta_size(pair.1))
+      == anchors.sum(pair => pair.1.text.size)
+        + rows[..at].sum(pair => store.difference_size(pair.1))
     invariant if records.is_faithful() {
       is_list_of(held.rows, rows)
         and is_list_of(held.anchors, anchors)
@@ -65,9 +66,9 @@ pub fn measure(edit records: Records) -> Report {
     report.row_bytes += store.text_of(edit records, row).size
     match row {
       :whole(_) => report.whole_rows += 1
-      :difference(_, changes) => {
+      :difference(_, difference) => {
         report.differences += 1
-        report.stored_bytes += changes.size
+        report.stored_bytes += difference.size
       }
     }
   }
@@ -77,7 +78,7 @@ pub fn measure(edit records: Records) -> Report {
     sum_of_anchors(held, anchors, anchor => Int(anchor.owner is none))
     sum_of_rows(held, rows, row => Int(row is :whole(_)))
     sum_of_rows(held, rows, row => Int(row is not :whole(_)))
-    sum_of_rows(held, rows, row => store.delta_size(row))
+    sum_of_rows(held, rows, row => store.difference_size(row))
     sum_of_rows(held, rows, row => text_size(held, row))
   }
 
@@ -117,14 +118,14 @@ pub fn listing(edit records: Records) -> Text {
     size = store.text_of(edit records, row).size
     match row {
       :whole(_) => out.add("{key}\t{size}\t{size}\twhole\n")
-      :difference(id, changes) => {
+      :difference(id, difference) => {
         anchor = if records.anchor(id).owner is some(owner) {
           "row {owner}"
         } else {
           "hidden copy {id}"
         }
 
-        out.add("{key}\t{size}\t{changes.size}\tdiffers from {anchor}\n")
+        out.add("{key}\t{size}\t{difference.size}\tdiffers from {anchor}\n")
       }
     }
   }

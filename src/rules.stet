@@ -7,7 +7,7 @@ pub spec fn text_at(held: Contents, key: Key) -> List<u8>? { text_in(held, try h
 pub spec fn text_in(held: Contents, row: Row) -> List<u8>? {
   match row {
     :whole(id) => (try held.anchors.get(id)).text
-    :difference(id, changes) => delta.spelled((try held.anchors.get(id)).text, changes)
+    :difference(id, difference) => differences.spelled((try held.anchors.get(id)).text, difference)
   }
 }
 
@@ -32,30 +32,31 @@ pub spec fn is_sound(held: Contents) -> Bool {
 // No difference takes more than half the size of its row.
 pub spec fn is_lean(held: Contents) -> Bool {
   every key: Key {
-    if held.rows.get(key) is some(:difference(_, changes)) {
-      text_at(held, key) is some(text) and 2 * changes.size <= text.size
+    if held.rows.get(key) is some(:difference(_, difference)) {
+      text_at(held, key) is some(text) and 2 * difference.size <= text.size
     }
   }
 }
 
-pub spec fn delta_size(row: Row) -> Int {
-  if row is :difference(_, changes) { changes.size } else { 0 }
+pub spec fn difference_size(row: Row) -> Int {
+  if row is :difference(_, difference) { difference.size } else { 0 }
 }
 
 // The bytes that the anchors and the differences take.
 pub spec fn stored_bytes(held: Contents) -> Int {
   held.anchors.entry_list().sum(entry => entry.value.text.size)
-    + held.rows.entry_list().sum(entry => delta_size(entry.value))
+    + held.rows.entry_list().sum(entry => difference_size(entry.value))
 }
 
 // The same, of just one anchor and its dependents.
 spec fn family_bytes(held: Contents, id: AnchorId) -> Int {
-  (if held.anchors.get(id) is some(anchor) { anchor.text.size } else { 0 }) + delta_bytes(held, id)
+  (if held.anchors.get(id) is some(anchor) { anchor.text.size } else { 0 })
+    + difference_bytes(held, id)
 }
 
-spec fn delta_bytes(held: Contents, id: AnchorId) -> Int {
+spec fn difference_bytes(held: Contents, id: AnchorId) -> Int {
   held.rows.entry_list()
-    .sum(entry => if entry.value.anchor_id() == id { delta_size(entry.value) } else { 0 })
+    .sum(entry => if entry.value.anchor_id() == id { difference_size(entry.value) } else { 0 })
 }
 
 spec fn bytes_outside(held: Contents, id: AnchorId) -> Int {

@@ -1,5 +1,5 @@
 // Finds an anchor that a text differs little from.
-import ./delta { Encoder }
+import ./differences { Encoder }
 import ./records { AnchorId, Contents, Records, Row }
 import ./samples
 
@@ -25,10 +25,10 @@ fn likely_anchors(edit records: Records, text: [u8]) -> List<AnchorId> {
 
 // The row is a difference that reads as this text, and takes at most half its size.
 pub spec fn fits(held: Contents, row: Row, text: [u8]) -> Bool {
-  row is :difference(id, changes)
+  row is :difference(id, difference)
     and held.anchors.get(id) is some(anchor)
-    and delta.spelled(anchor.text, changes) == text
-    and 2 * changes.size <= text.size
+    and differences.spelled(anchor.text, difference) == text
+    and 2 * difference.size <= text.size
 }
 
 // Returns `text` as a difference, or none if no anchor that was found would halve its size.
@@ -55,11 +55,11 @@ pub fn best_difference(edit records: Records, text: [u8], previous: AnchorId?) -
     anchor = records.anchor(id)
 
     // It would take far longer to compare than the row, and every other row might try it too.
-    if delta.is_far_longer(anchor.text, text) { continue }
-    changes = Encoder(anchor.text).encode(text)
-    if changes.size < size_to_beat {
-      size_to_beat = changes.size - changes.size / 8
-      best = :difference(id, changes)
+    if differences.is_far_longer(anchor.text, text) { continue }
+    difference = Encoder(anchor.text).encode(text)
+    if difference.size < size_to_beat {
+      size_to_beat = difference.size - difference.size / 8
+      best = :difference(id, difference)
     }
   }
 

@@ -2,7 +2,7 @@
 part rules, proofs/store
 
 import ./damage { Damaged }
-import ./delta
+import ./differences
 import ./family { Dependent, Family, Weighing }
 import ./lines { Line }
 import ./records { Anchor, AnchorId, Contents, Key, Records, Row }
@@ -28,7 +28,7 @@ pub fn text_of(edit records: Records, row: Row) -> List<u8> {
   anchor = records.anchor(row.anchor_id())
   match row {
     :whole(_) => anchor.text
-    :difference(_, changes) => family.rebuild(anchor, changes)
+    :difference(_, difference) => family.rebuild(anchor, difference)
   }
 }
 
@@ -64,7 +64,7 @@ pub fn put(edit records: Records, key: Key, text: [u8]) -> Outcome {
         (apart == 0 and 0 <= 2 * joined <= text.size)
           or (joined == 0
             and records.contents.rows.get(key) is some(row)
-            and apart == if row is :whole(_) { text.size } else { delta_size(row) })
+            and apart == if row is :whole(_) { text.size } else { difference_size(row) })
       }
     } else {
       result.weighing is none
@@ -92,8 +92,8 @@ pub fn put(edit records: Records, key: Key, text: [u8]) -> Outcome {
   outcome = settle(edit records, left, key)
 
   // The row is looked up again, since settling may have moved it.
-  if records.row(key) is some(:difference(id, changes)) and outcome.weighing is none {
-    count_change(edit records, id, drift_weight(changes.size, text.size))
+  if records.row(key) is some(:difference(id, difference)) and outcome.weighing is none {
+    count_edit(edit records, id, drift_weight(difference.size, text.size))
   }
 
   outcome
@@ -279,7 +279,7 @@ fn settle(edit records: Records, left: Left?, edited: Key) -> Outcome {
     return Outcome { weighing: remedy(edit records, id, edited) }
   }
 
-  count_change(edit records, id, 1)
+  count_edit(edit records, id, 1)
   Outcome {}
 }
 
@@ -320,11 +320,13 @@ fn remedy(edit records: Records, id: AnchorId, edited: Key?) -> Weighing {
   weighing
 }
 
-// A row that's far from its anchor counts as several changes, so drift brings a review sooner.
-fn drift_weight(delta_size: Size, row_size: Size) -> Size { 1 + 16 * delta_size / (row_size + 1) }
+// A row that's far from its anchor counts as several edits, so drift brings a review sooner.
+fn drift_weight(difference_size: Size, row_size: Size) -> Size {
+  1 + 16 * difference_size / (row_size + 1)
+}
 
 // Notes that a dependent has come or gone, and reviews the family if that's due.
-fn count_change(edit records: Records, id: AnchorId, weight: Size) {
+fn count_edit(edit records: Records, id: AnchorId, weight: Size) {
   claim if records.is_faithful() { (old records).is_faithful() }
   claim if succeeds and is_covered(old records, records) {
     keeps_rows(old records.contents, records.contents, none)
@@ -350,7 +352,7 @@ fn review(edit records: Records, id: AnchorId) {
   }
 
   move_families(edit records, proof_only(id), groups)
-  records.set_countdown(id, members.changes_between_reviews())
+  records.set_countdown(id, members.edits_between_reviews())
   if members.anchor.owner is none and not records.remove_anchor_if_unused(id) {
     _ = remedy(edit records, id, none)
   }
@@ -368,18 +370,18 @@ fn load_family(edit records: Records, id: AnchorId) -> Family {
     invariant if records.is_faithful() {
       listed.is_faithful()
         and (every dependent in dependents {
-          records.contents.rows.get(dependent.key) == Row.difference(id, dependent.delta)
+          records.contents.rows.get(dependent.key) == Row.difference(id, dependent.difference)
         })
         and every name: Key {
           dependents.count(dependent => dependent.key == name) == Int(keys[..at].has(name))
         }
     }
 
-    if records.row(key) is not some(:difference(anchor_id, changes)) or anchor_id != id {
+    if records.row(key) is not some(:difference(anchor_id, difference)) or anchor_id != id {
       fail Damaged { problem: "row {key} is wrongly listed under anchor {id}" }
     }
 
-    dependents.push(Dependent { key, delta: changes })
+    dependents.push(Dependent { key, difference })
   }
 
   Family { anchor: records.anchor(id), dependents }
@@ -424,7 +426,7 @@ fn move_rows(edit records: Records, from: ProofOnly<AnchorId>, to: Family) {
   }
 
   id = records.add_anchor(to.anchor)
-  records.set_countdown(id, to.changes_between_reviews())
+  records.set_countdown(id, to.edits_between_reviews())
   if to.anchor.owner is some(key) { records.replace_row(key, :whole(id)) }
   proof the_owner_leaves(before, from, to, id)
   for at, dependent in to.dependents {
@@ -438,7 +440,7 @@ fn move_rows(edit records: Records, from: ProofOnly<AnchorId>, to: Family) {
     }
 
     proof a_dependent_leaves(before, records.contents, from, to, at, id)
-    records.replace_row(dependent.key, :difference(id, dependent.delta))
+    records.replace_row(dependent.key, :difference(id, dependent.difference))
   }
 
   proof a_family_has_left(before, records.contents, from, to)

@@ -2,7 +2,7 @@ import random
 import system { FakeDisk }
 import xxh
 import ./catalog
-import ./delta { Encoder }
+import ./differences { Encoder }
 import ./records as records_file
 import ./report
 import ./store_folder { take_turn }
@@ -27,7 +27,7 @@ test "a row is a difference from a similar one, and is whole if there's none" {
   put_text(edit records, "mascara", catalog.record(2, 0, 0))
   put_text(edit records, "coral", catalog.record(1, 0, 1))
   expect records.row("mascara") is some(:whole(_))
-  expect records.row("coral") is some(:difference(_, changes)) and changes.size < 30
+  expect records.row("coral") is some(:difference(_, difference)) and difference.size < 30
   expect anchor_of(edit records, "coral").owner == "lipstick"
 }
 
@@ -178,14 +178,18 @@ fn census(edit records: Records) -> Census {
   Census { rows: Map.of_pairs(records.all_rows()), anchors: Map.of_pairs(records.all_anchors()) }
 }
 
-fn Census.deltas_from(self, id: AnchorId) -> List<Size> {
+fn Census.differences_from(self, id: AnchorId) -> List<Size> {
   @rows.filter_map((_, row) => {
-    if row is :difference(anchor_id, changes) and anchor_id == id { changes.size } else { none }
+    if row is :difference(anchor_id, difference) and anchor_id == id {
+      difference.size
+    } else {
+      none
+    }
   })
 }
 
 fn Census.family_bytes(self, id: AnchorId) -> Int {
-  @anchors[id].text.size + @deltas_from(id).sum()
+  @anchors[id].text.size + @differences_from(id).sum()
 }
 
 fn Census.stored_bytes(self) -> Int { @anchors.keys().sum(id => @family_bytes(id)) }
@@ -193,7 +197,7 @@ fn Census.stored_bytes(self) -> Int { @anchors.keys().sum(id => @family_bytes(id
 fn Census.own_bytes(self, key: Key) -> Int {
   match @rows[key] {
     :whole(id) => @anchors[id].text.size
-    :difference(_, changes) => changes.size
+    :difference(_, difference) => difference.size
   }
 }
 
@@ -201,7 +205,7 @@ fn Census.own_bytes(self, key: Key) -> Int {
 // store has to hold the smaller remedy, in just the bytes that were weighed.
 fn expect_true_outcome(outcome: Outcome, before: Census, after: Census, key: Key, text: List<u8>?) {
   if before.rows.get(key) is not some(:whole(id))
-      or before.deltas_from(id).is_empty()
+      or before.differences_from(id).is_empty()
       or text == before.anchors[id].text {
     expect outcome.weighing is none
     return
@@ -269,7 +273,7 @@ fn expect_to_agree_with_map(steps: [Step], key_count: Size) -> Size {
 
     after = census(edit records)
     for key, row in after.rows {
-      if row is :difference(_, changes) { expect 2 * changes.size <= model[key].size }
+      if row is :difference(_, difference) { expect 2 * difference.size <= model[key].size }
     }
 
     expect_true_report(edit records, after, model)
@@ -277,7 +281,7 @@ fn expect_to_agree_with_map(steps: [Step], key_count: Size) -> Size {
       expect_true_outcome(outcome, before, after, key, text)
       if outcome.weighing is not none {
         most_dependents =
-          max(most_dependents, before.deltas_from(before.rows[key].anchor_id()).size)
+          max(most_dependents, before.differences_from(before.rows[key].anchor_id()).size)
       }
     }
 
@@ -551,8 +555,8 @@ test "a long anchor's rows are read, listed and checked in about the time that t
   var records = new_store()
   long = catalog.prose(1, 20_000).repeat(1000).into_bytes()
   put_text(edit records, "long", long)
-  changes = Encoder(long).encode(long[..100])
-  for n in 0..20_000 { records.add_row("{n}", :difference(1, changes)) }
+  difference = Encoder(long).encode(long[..100])
+  for n in 0..20_000 { records.add_row("{n}", :difference(1, difference)) }
 
   // Copying the anchor for each row would take far longer than a test may.
   check(edit records)

@@ -12,7 +12,7 @@ pub table Tree {
   anchors     // an id, and its Anchor
   dependents  // an id followed by the key of one of its dependents
   samples     // a sample followed by the id of an anchor that has it
-  countdowns  // an id, and how many more changes its family can have before it's reviewed
+  countdowns  // an id, and how many more edits its family can have before it's reviewed
   counters    // the next id
 }
 

@@ -8,8 +8,8 @@ test "the remedy is reported, with what each would take" with scenarios {
   with_store(() => {
     put_hub()
 
-    // Hidden, it's 300 bytes and deltas of 4, 4 and 7. Promoted, the deltas would be 106 and
-    // 103, which are over half of 200, so all three rows would be whole.
+    // Hidden, it's 300 bytes and differences of 4, 4 and 7. Promoted, the differences would be 106
+    // and 103, which are over half of 200, so all three rows would be whole.
     expect output_of("remove hub")
       == "kept a hidden copy: 315 bytes, against 600 by promoting spoke0\n"
     _ = output_of("put a", catalog.prose(7, 100))

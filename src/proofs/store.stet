@@ -34,7 +34,7 @@ spec fn is_remedied(before: Contents, after: Contents, id: AnchorId, weighing: W
 spec fn is_family_of(held: Contents, id: AnchorId, members: Family) -> Bool {
   held.anchors.get(id) == members.anchor
     and (every dependent in members.dependents {
-      held.rows.get(dependent.key) == Row.difference(id, dependent.delta)
+      held.rows.get(dependent.key) == Row.difference(id, dependent.difference)
     })
     and every key: Key {
       members.dependents.count(dependent => dependent.key == key) == Int(held.depends(key, id))
@@ -46,7 +46,8 @@ spec fn can_move(held: Contents, to: Family) -> Bool {
   (if to.anchor.owner is some(key) { text_at(held, key) == to.anchor.text })
     and (every dependent in to.dependents {
       held.rows.has(dependent.key)
-        and text_at(held, dependent.key) == delta.spelled(to.anchor.text, dependent.delta)
+        and text_at(held, dependent.key)
+          == differences.spelled(to.anchor.text, dependent.difference)
     })
 }
 
@@ -147,10 +148,10 @@ proof fn a_loaded_family_has_its_size(held: Contents, id: AnchorId, members: Fam
 
   sum_by_list(
     held.rows,
-    entry => if entry.value.anchor_id() == id { delta_size(entry.value) } else { 0 },
+    entry => if entry.value.anchor_id() == id { difference_size(entry.value) } else { 0 },
     members.dependents,
     dependent => dependent.key,
-    dependent => dependent.delta.size,
+    dependent => dependent.difference.size,
   )
 }
 
@@ -170,7 +171,7 @@ spec fn is_leaving(
   bytes_outside(after, from)
       == bytes_outside(before, from)
         + to.anchor.text.size
-        + moved.sum(dependent => dependent.delta.size)
+        + moved.sum(dependent => dependent.difference.size)
     and keeps_anchors(before, after)
     and (every key: Key {
       if to.anchor.owner == key or moved.count(dependent => dependent.key == key) > 0 {
@@ -184,17 +185,17 @@ spec fn is_leaving(
 
 proof fn a_row_is_removed(held: Contents, key: Key, id: AnchorId) {
   claim if held.rows.get(key) is some(row) {
-    stored_bytes(held.without_row(key)) == stored_bytes(held) - delta_size(row)
-      and delta_bytes(held.without_row(key), id)
-        == delta_bytes(held, id) - if row.anchor_id() == id { delta_size(row) } else { 0 }
+    stored_bytes(held.without_row(key)) == stored_bytes(held) - difference_size(row)
+      and difference_bytes(held.without_row(key), id)
+        == difference_bytes(held, id) - if row.anchor_id() == id { difference_size(row) } else { 0 }
   }
 }
 
 proof fn a_row_is_added(held: Contents, key: Key, row: Row, id: AnchorId) {
   claim if not held.rows.has(key) {
-    stored_bytes(held.with_row(key, row)) == stored_bytes(held) + delta_size(row)
-      and delta_bytes(held.with_row(key, row), id)
-        == delta_bytes(held, id) + if row.anchor_id() == id { delta_size(row) } else { 0 }
+    stored_bytes(held.with_row(key, row)) == stored_bytes(held) + difference_size(row)
+      and difference_bytes(held.with_row(key, row), id)
+        == difference_bytes(held, id) + if row.anchor_id() == id { difference_size(row) } else { 0 }
   }
 }
 
@@ -210,7 +211,7 @@ proof fn an_anchor_is_set(held: Contents, id: AnchorId, anchor: Anchor) {
 proof fn a_row_leaves(held: Contents, from: AnchorId, key: Key, row: Row) {
   require held.depends(key, from), row.anchor_id() != from
   claim bytes_outside(held.without_row(key).with_row(key, row), from)
-    == bytes_outside(held, from) + delta_size(row)
+    == bytes_outside(held, from) + difference_size(row)
 
   a_row_is_removed(held, key, from)
   a_row_is_added(held.without_row(key), key, row, from)
@@ -248,7 +249,7 @@ proof fn a_dependent_leaves(
   require 0 <= at < to.dependents.size
 
   spec key = to.dependents[at].key
-  spec row = Row.difference(id, to.dependents[at].delta)
+  spec row = Row.difference(id, to.dependents[at].difference)
   spec applies = can_leave(before, from, [to])
     and not before.anchors.has(id)
     and is_leaving(before, now, from, to, at)
@@ -321,7 +322,7 @@ proof fn all_have_left(
   unfold have_left(before, after, id, kept)
   if applies and have_left(before, after, id, kept) {
     prove not after.has_dependents(id)
-    prove delta_bytes(after, id) == 0
+    prove difference_bytes(after, id) == 0
   }
 }
 
@@ -376,9 +377,10 @@ proof fn a_row_is_put_in(
     and after.rows.get(key) == row
   claim if left is some(Left { id, .. }) and before.anchors.has(id) {
     stored_bytes(after)
-        == stored_bytes(before) + (if row is :whole(_) { text.size } else { delta_size(row) })
+        == stored_bytes(before) + (if row is :whole(_) { text.size } else { difference_size(row) })
       and family_bytes(after, id)
-        == family_bytes(before, id) + (if after.depends(key, id) { delta_size(row) } else { 0 })
+        == family_bytes(before, id)
+          + (if after.depends(key, id) { difference_size(row) } else { 0 })
   }
 
   if left is some(Left { id, .. }) {

@@ -21,7 +21,7 @@ test "one change in a text that repeats itself takes two steps" {
   expect Encoder(anchor).encode(row) == [0, 0, 55, 1, 'x', 56, 44]
 }
 
-test "a delta that's cut short or reaches outside its anchor is refused" {
+test "a difference that's cut short or reaches outside its anchor is refused" {
   expect apply("abc", [0, 1, 2]) == "bc".bytes
   expect apply("abc", [0, 1, 3]) is none
   expect apply("abc", [0, 4, 0]) is none

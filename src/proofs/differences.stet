@@ -1,5 +1,5 @@
-// Lemmas for the proof that a delta spells its row.
-part of delta
+// Lemmas for the proof that a difference spells its row.
+part of differences
 
 spec fn step_bytes(new_text: [u8], from: Size, size: Size) -> List<u8> {
   leb128.encoding(new_text.size) + new_text + leb128.encoding(from) + leb128.encoding(size)
@@ -16,7 +16,7 @@ proof fn number_ignores_what_follows(input: [u8], more: [u8]) {
   claim leb128.first(input + more) == leb128.first(input) by { unfold leb128.value 11 }
 }
 
-// Two deltas that are joined spell their two texts, joined.
+// Two differences that are joined spell their two texts, joined.
 proof fn spells_in_parts(anchor: [u8], first: [u8], second: [u8]) {
   require spelled(anchor, first) is not none
   decreases first.size

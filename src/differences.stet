@@ -1,10 +1,10 @@
-// A delta spells a row in terms of an anchor. It's a run of steps, and each step is:
+// A difference spells a row in terms of an anchor. It's a run of steps, and each step is:
 //
 //     varint: the size of the new text
 //     the new text
 //     varint: where in the anchor to copy from
 //     varint: how many bytes to copy
-part proofs/delta
+part proofs/differences
 
 import leb128
 
@@ -14,15 +14,15 @@ const min_match = 8
 // A longer anchor has only some of its pieces indexed, evenly spaced, which bounds the memory.
 const max_indexed = 1 << 20
 
-// The row that a delta stands for, if it's well formed and stays inside its anchor.
-pub spec fn spelled(anchor: [u8], delta: [u8]) -> List<u8>? {
-  decreases delta.size
+// The row that a difference stands for, if it's well formed and stays inside its anchor.
+pub spec fn spelled(anchor: [u8], difference: [u8]) -> List<u8>? {
+  decreases difference.size
 
-  if delta.size == 0 { return [] }
-  text_start = leb128.end(delta, 0)
-  text_end = text_start + Int(leb128.first(delta))
-  if text_start == 0 or text_end > delta.size { return none }
-  from_onward = delta[text_end..]
+  if difference.size == 0 { return [] }
+  text_start = leb128.end(difference, 0)
+  text_end = text_start + Int(leb128.first(difference))
+  if text_start == 0 or text_end > difference.size { return none }
+  from_onward = difference[text_end..]
   if leb128.end(from_onward, 0) == 0 { return none }
   size_onward = from_onward[leb128.end(from_onward, 0)..]
   if leb128.end(size_onward, 0) == 0 { return none }
@@ -30,7 +30,7 @@ pub spec fn spelled(anchor: [u8], delta: [u8]) -> List<u8>? {
   to = from + Int(leb128.first(size_onward))
   if to > anchor.size { return none }
   more = try spelled(anchor, size_onward[leb128.end(size_onward, 0)..])
-  delta[text_start..text_end] + anchor[from..to] + more
+  difference[text_start..text_end] + anchor[from..to] + more
 }
 
 data Step { new_text: [u8], from: Size, size: Size }
@@ -42,25 +42,25 @@ fn read_size(input: [u8]) -> (Size, [u8])? {
   (try Size.of(number), input[at..])
 }
 
-// Returns the step at the start of `delta`, and the bytes after it.
-fn read_step(delta: [u8]) -> (Step, [u8])? {
-  (text_size, text_onward) = try read_size(delta)
+// Returns the step at the start of `difference`, and the bytes after it.
+fn read_step(difference: [u8]) -> (Step, [u8])? {
+  (text_size, text_onward) = try read_size(difference)
   if text_size > text_onward.size { return none }
   (from, size_onward) = try read_size(text_onward[text_size..])
   (size, rest) = try read_size(size_onward)
   (Step { new_text: text_onward[..text_size], from, size }, rest)
 }
 
-// Returns the row that `delta` spells, or none if it isn't a delta from this anchor.
-pub fn apply(anchor: [u8], delta: [u8]) -> List<u8>? {
-  claim result == spelled(anchor, delta)
+// Returns the row that `difference` spells, or none if it isn't a difference from this anchor.
+pub fn apply(anchor: [u8], difference: [u8]) -> List<u8>? {
+  claim result == spelled(anchor, difference)
 
-  var row = List<u8>(), rest = delta
+  var row = List<u8>(), rest = difference
   while not rest.is_empty() {
     invariant if spelled(anchor, rest) is some(more) {
-      spelled(anchor, delta) == row + more
+      spelled(anchor, difference) == row + more
     } else {
-      spelled(anchor, delta) is none
+      spelled(anchor, difference) is none
     }
 
     (step, after_step) = try read_step(rest)
@@ -127,35 +127,36 @@ fn Encoder.find(self, text: [u8], expected: Size) -> Match {
   if moved.size > in_line.size { moved } else { in_line }
 }
 
-fn Encoder.put_step(self, edit delta: List<u8>, step: Step) {
-  proved require step.from + step.size <= @anchor.size and spelled(@anchor, delta) is not none
-  claim if spelled(@anchor, old delta) is some(start) {
-    spelled(@anchor, delta) == start + step.new_text + @anchor[step.from..step.from + step.size]
+fn Encoder.put_step(self, edit difference: List<u8>, step: Step) {
+  proved require step.from + step.size <= @anchor.size and spelled(@anchor, difference) is not none
+  claim if spelled(@anchor, old difference) is some(start) {
+    spelled(@anchor, difference)
+      == start + step.new_text + @anchor[step.from..step.from + step.size]
   }
 
   proof step_reads_back(@anchor, step.new_text, step.from, step.size)
-  proof spells_in_parts(@anchor, delta, step_bytes(step.new_text, step.from, step.size))
-  leb128.put(edit delta, u64(step.new_text.size))
-  delta.extend(step.new_text)
-  leb128.put(edit delta, u64(step.from))
-  leb128.put(edit delta, u64(step.size))
+  proof spells_in_parts(@anchor, difference, step_bytes(step.new_text, step.from, step.size))
+  leb128.put(edit difference, u64(step.new_text.size))
+  difference.extend(step.new_text)
+  leb128.put(edit difference, u64(step.from))
+  leb128.put(edit difference, u64(step.size))
 }
 
-// Returns a delta that spells `row`.
+// Returns a difference that spells `row`.
 pub fn Encoder.encode(self, row: [u8]) -> List<u8> {
   claim spelled(@anchor, result) == row
 
   // `expected` is where the anchor would be if the new text replaced just as many bytes. Trying it
   // keeps the two in line when the anchor repeats itself.
-  var delta = List<u8>(), done = 0, at = 0, expected = 0
+  var difference = List<u8>(), done = 0, at = 0, expected = 0
   while at + min_match <= row.size {
-    invariant spelled(@anchor, delta) == row[..done]
+    invariant spelled(@anchor, difference) == row[..done]
 
     found = @find(row[at..], expected)
     if found.size >= min_match {
       // The match may have begun at a piece that isn't in the table.
       back = common_suffix_size(@anchor[..found.from], row[done..at])
-      @put_step(edit delta, Step {
+      @put_step(edit difference, Step {
         new_text: row[done..at - back],
         from: found.from - back,
         size: back + found.size,
@@ -171,8 +172,8 @@ pub fn Encoder.encode(self, row: [u8]) -> List<u8> {
   }
 
   if done < row.size {
-    @put_step(edit delta, Step { new_text: row[done..], from: 0, size: 0 })
+    @put_step(edit difference, Step { new_text: row[done..], from: 0, size: 0 })
   }
 
-  delta
+  difference
 }
