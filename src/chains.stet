@@ -18,6 +18,7 @@ pub const page_room = page_file.body_size - link_size
 // No chain has the header in it, so its number can stand for the end of one.
 const no_page = 0
 
+// Its `page_count` is of the pages before the ledger, and keeps the name that it was saved under.
 data Header { page_count: Size, first_free: Size = no_page, ledger_seal: u32? = none }
 Header is Bytes
 
@@ -25,8 +26,15 @@ data Link { next: Size, part: List<u8> }
 
 pub type Chains { pages: PageFile, ledger: Ledger, first_free: Size }
 
+pub data FileUsage { file_bytes: Int, free_bytes: Int }
+
 fn header_body(listed: Ledger, first_free: Size) -> List<u8> {
-  header = Header { page_count: listed.page_count(), first_free, ledger_seal: listed.seal() }
+  header = Header {
+    page_count: listed.pages_before_ledger(),
+    first_free,
+    ledger_seal: listed.seal(),
+  }
+
   magic.bytes + bytes.encode(header)
 }
 
@@ -61,7 +69,7 @@ fn read_header(pages: PageFile) -> Header {
 fn check_one_commit(pages: PageFile) {
   header = read_header(pages)
   listed = ledger.load(pages, header.page_count, header.ledger_seal)
-  for number in 1..listed.page_count() { _ = listed.read(pages, number) }
+  for number in 1..listed.pages_before_ledger() { _ = listed.read(pages, number) }
 }
 
 pub fn open(take folder: StoreFolder) -> Chains {
@@ -73,7 +81,7 @@ pub fn open(take folder: StoreFolder) -> Chains {
 
 fn Chains.write_header_and_ledger(edit self) {
   @pages.write(0, header_body(@ledger, @first_free))
-  for at, body in @ledger.bodies() { @pages.write(@page_count() + at, body) }
+  for at, body in @ledger.bodies() { @pages.write(@pages_before_ledger() + at, body) }
 }
 
 pub fn Chains.commit(take self) {
@@ -81,10 +89,7 @@ pub fn Chains.commit(take self) {
   (take @pages).commit()
 }
 
-// With the header, and without the ledger.
-pub fn Chains.page_count(self) -> Size { @ledger.page_count() }
-
-pub fn Chains.file_size(self) -> Int { @pages.page_count * page_size }
+pub fn Chains.pages_before_ledger(self) -> Size { @ledger.pages_before_ledger() }
 
 fn Chains.link(self, number: Size) -> Link {
   body = @ledger.read(@pages, number)
@@ -99,7 +104,7 @@ fn Chains.set_link(edit self, number: Size, next: Size, part: [u8]) {
 
 fn Chains.walk(self, first: Size, visit: fn(Size, [u8])) {
   var number = first
-  for _ in 0..@page_count() {
+  for _ in 0..@pages_before_ledger() {
     if number == no_page { return }
     link = @link(number)
     visit(number, link.part)
@@ -123,9 +128,16 @@ pub fn Chains.pages_of(self, first: Size) -> List<Size> {
 
 pub fn Chains.free_pages(self) -> List<Size> { @pages_of(@first_free) }
 
+pub fn Chains.file_usage(self) -> FileUsage {
+  FileUsage {
+    file_bytes: @pages.page_count * page_size,
+    free_bytes: @free_pages().size * page_size,
+  }
+}
+
 // Starts a chain that holds an empty string. The file only grows if no page is free.
 pub fn Chains.add(edit self) -> Size {
-  var number = @page_count()
+  var number = @pages_before_ledger()
   if @first_free != no_page {
     number = @first_free
     @first_free = @link(number).next
@@ -158,8 +170,8 @@ pub fn Chains.write(edit self, first: Size, string: [u8]) {
   }
 }
 
-// What `page_count` would be with just these strings.
-pub fn page_count_of(strings: [List<u8>]) -> Size {
+// What `pages_before_ledger` would be with just these strings.
+pub fn pages_to_hold(strings: [List<u8>]) -> Size {
   1 + strings.sum(string => pages_needed(string))
 }
 

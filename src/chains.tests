@@ -45,7 +45,8 @@ test "chains keep their strings, and each page is in just one chain" (steps: Lis
       :close_gaps => {
         strings = model.values()
         chains.replace(strings)
-        expect chains.free_pages().is_empty() and chains.page_count() == page_count_of(strings)
+        expect chains.free_pages().is_empty()
+          and chains.pages_before_ledger() == pages_to_hold(strings)
         model.clear()
         for at, string in strings { model[at + 1] = string }
       }
@@ -62,7 +63,7 @@ test "chains keep their strings, and each page is in just one chain" (steps: Lis
     pages.append(chains.pages_of(first))
   }
 
-  expect pages.sorted() == List<Size>.filled_by(chains.page_count() - 1, i => i + 1)
+  expect pages.sorted() == List<Size>.filled_by(chains.pages_before_ledger() - 1, i => i + 1)
 }
 
 test "freed pages are wiped, and used again before the file grows" {

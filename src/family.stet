@@ -336,7 +336,7 @@ fn Family.founders(self) -> List<Key> {
 
 // Some of the dependents of `before` have left for the `founded` families, and the rest are
 // `after`.
-pub spec fn is_regrouped(before: Family, after: Family, founded: [Family]) -> Bool {
+pub spec fn is_split_off(before: Family, after: Family, founded: [Family]) -> Bool {
   // The anchor and its own row stay. No other row is lost, added or changed.
   after.anchor == before.anchor
     and (every name: Key, text: List<u8> {
@@ -355,7 +355,7 @@ pub spec fn is_regrouped(before: Family, after: Family, founded: [Family]) -> Bo
 fn Family.try_founders(edit self) -> List<Family> {
   claim if is_sound(old self) { succeeds and is_sound(self) }
   claim if succeeds and is_lean(old self) { is_lean(self) }
-  claim if succeeds { is_regrouped(old self, self, result) }
+  claim if succeeds { is_split_off(old self, self, result) }
 
   var founded = List<Family>()
   for key in @founders() {
@@ -419,9 +419,9 @@ fn could_pay(anchor: Anchor, cluster: [Dependent]) -> Bool {
 
 // Gives new anchors to groups of dependents that have drifted away together, where that saves
 // bytes. Removes those rows from this family, and returns their new families.
-pub fn Family.regroup(edit self) -> List<Family> {
+pub fn Family.split_off_groups(edit self) -> List<Family> {
   claim if is_sound(old self) { succeeds }
-  claim if succeeds { is_regrouped(old self, self, result) }
+  claim if succeeds { is_split_off(old self, self, result) }
 
   var founded = @try_founders()
 

@@ -16,7 +16,7 @@ pub fn Trees.packed(edit self, tree_count: Size) -> Layout {
 
   // Those scans have loaded every node.
   kept = renumbered(@nodes)
-  is_worse = chains.page_count_of(refilled) > chains.page_count_of(kept)
+  is_worse = chains.pages_to_hold(refilled) > chains.pages_to_hold(kept)
   Layout { strings: if is_worse { kept } else { refilled } }
 }
 
@@ -86,5 +86,4 @@ pub fn Trees.clear(edit self, tree_count: Size) {
   @replace(Layout { strings: empty_roots(tree_count) })
 }
 
-// With the header, and without the ledger.
-pub fn Trees.page_count(self) -> Size { @chains.page_count() }
+pub fn Trees.pages_before_ledger(self) -> Size { @chains.pages_before_ledger() }

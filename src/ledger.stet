@@ -18,8 +18,7 @@ pub fn Ledger.new() -> Ledger { Ledger {} }
 
 fn checksum(body: [u8]) -> u32 { crc.crc32c(crc.crc32c(0, body), padding[body.size..]) }
 
-// With the header, and without the ledger's own pages.
-pub fn Ledger.page_count(self) -> Size { 1 + @entries.size / entry_size }
+pub fn Ledger.pages_before_ledger(self) -> Size { 1 + @entries.size / entry_size }
 
 pub fn Ledger.seal(self) -> u32 { crc.crc32c(0, @entries) }
 
@@ -27,7 +26,7 @@ pub fn Ledger.bodies(self) -> List<List<u8>> { @entries.chunks(body_size).map(bo
 
 // Notes a page's new body. The page may be just past the last one.
 pub fn Ledger.note(edit self, number: Size, body: [u8]) {
-  require 1 <= number <= @page_count()
+  require 1 <= number <= @pages_before_ledger()
 
   @entries.grow_to(number * entry_size, 0)
   @entries.store_le32((number - 1) * entry_size, checksum(body))
@@ -43,22 +42,22 @@ pub fn Ledger.read(self, pages: PageFile, number: Size) -> List<u8> {
   body
 }
 
-// Reads the ledger of a file whose header has this page count and this seal. A store from before
-// there were ledgers has no seal, and its pages are taken as they are.
-pub fn load(pages: PageFile, page_count: Size, seal: u32?) -> Ledger {
-  size = max(page_count - 1, 0) * entry_size
-  expected = page_count + if seal is none { 0 } else { size.ceil_div(body_size) }
+// Reads the ledger of a file whose header gives this many pages before it, and this seal. A store
+// from before there were ledgers has no seal, and its pages are taken as they are.
+pub fn load(pages: PageFile, pages_before: Size, seal: u32?) -> Ledger {
+  size = max(pages_before - 1, 0) * entry_size
+  expected = pages_before + if seal is none { 0 } else { size.ceil_div(body_size) }
   if pages.page_count != expected {
     fail Damaged { problem: "the file has {pages.page_count} pages, and should have {expected}" }
   }
 
   var ledger = Ledger {}
   if seal is none {
-    for number in 1..page_count { ledger.note(number, pages.read(number)) }
+    for number in 1..pages_before { ledger.note(number, pages.read(number)) }
     return ledger
   }
 
-  for number in page_count..expected { ledger.entries.append(pages.read(number)) }
+  for number in pages_before..expected { ledger.entries.append(pages.read(number)) }
   ledger.entries.truncate(size)
   if ledger.seal() != seal {
     fail Damaged { problem: "the header and the ledger are from different commits" }

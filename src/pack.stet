@@ -29,18 +29,18 @@ pub fn pack(edit records: Records) -> Packing {
   store.check(edit records)
   before = report.measure(edit records)
 
-  // This leaves out the ledger, which an old store is allowed to gain.
-  page_limit = records.page_count()
+  // An old store is allowed to gain a ledger.
+  page_limit = records.pages_before_ledger()
   as_grouped = records.packed()
-  store.regroup(edit records)
+  store.regroup_all(edit records)
   records.replace(records.packed())
   regrouped = report.measure(edit records)
-  if regrouped.stored_bytes <= before.stored_bytes and records.page_count() <= page_limit {
+  if regrouped.stored_bytes <= before.stored_bytes and records.pages_before_ledger() <= page_limit {
     return Packing { before, after: regrouped }
   }
 
   records.replace(as_grouped)
-  if records.page_count() > page_limit { panic("the same records need no more pages") }
+  if records.pages_before_ledger() > page_limit { panic("the same records need no more pages") }
   Packing { before, after: report.measure(edit records) }
 }
 

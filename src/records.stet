@@ -2,6 +2,7 @@
 part proofs/records
 
 import bytes { Bytes }
+import ./chains { FileUsage }
 import ./damage { Damaged }
 import ./samples { Sample }
 import ./store_folder { StoreFolder }
@@ -121,11 +122,9 @@ pub fn open(take folder: StoreFolder) -> Records {
 
 pub fn Records.commit(take self) { (take @tables).commit() }
 
-// The size of the file, and of its free pages.
-pub fn Records.file_usage(self) -> (Int, Int) { @tables.file_usage() }
+pub fn Records.file_usage(self) -> FileUsage { @tables.file_usage() }
 
-// With the header, and without the ledger.
-pub fn Records.page_count(self) -> Size { @tables.page_count() }
+pub fn Records.pages_before_ledger(self) -> Size { @tables.pages_before_ledger() }
 
 // Leaves the store as a new one is.
 pub fn Records.clear(edit self) {

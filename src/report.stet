@@ -37,8 +37,8 @@ pub fn measure(edit records: Records) -> Report {
   claim identical(records.contents, held)
   claim if records.is_faithful() { (old records).is_faithful() }
 
-  (file_bytes, free_bytes) = records.file_usage()
-  var report = Report { file_bytes, free_bytes }
+  usage = records.file_usage()
+  var report = Report { file_bytes: usage.file_bytes, free_bytes: usage.free_bytes }
   anchors = records.all_anchors()
   for at, (_, anchor) in anchors {
     invariant report.stored_bytes == anchors[..at].sum(pair => pair.1.text.size)

@@ -111,13 +111,14 @@ pub fn put_all(edit records: Records, rows: [Line]) {
     }
   }
 
-  var anchors = Map<Key, Size>()
+  // For each row that others depend on, the position of its last line.
+  var postponed_lines = Map<Key, Size>()
   for at, row in rows {
-    invariant every _, last in anchors { last < rows.size }
+    invariant every _, last in postponed_lines { last < rows.size }
     invariant if is_covered(old records, records) {
       is_sound(records.contents) and every key: Key {
         text_after(old records.contents, rows[..at], key)
-          == if anchors.get(key) is some(last) {
+          == if postponed_lines.get(key) is some(last) {
             rows[last].text
           } else {
             text_at(records.contents, key)
@@ -125,14 +126,14 @@ pub fn put_all(edit records: Records, rows: [Line]) {
       }
     }
 
-    if anchors.has(row.key) or is_depended_on(edit records, row.key) {
-      anchors[row.key] = at
+    if postponed_lines.has(row.key) or is_depended_on(edit records, row.key) {
+      postponed_lines[row.key] = at
     } else {
       _ = put(edit records, row.key, row.text)
     }
   }
 
-  for key, at in anchors {
+  for key, at in postponed_lines {
     invariant if is_covered(old records, records) {
       is_sound(records.contents) and every name: Key {
         _rest.has(name)
@@ -211,7 +212,7 @@ fn all_texts(edit records: Records) -> List<(Key, List<u8>)> {
 }
 
 // Stores every row again, just as importing the export into a new store would.
-pub fn regroup(edit records: Records) {
+pub fn regroup_all(edit records: Records) {
   claim if records.is_faithful() { (old records).is_faithful() }
   claim if succeeds and records.is_faithful() {
     has_same_rows(old records.contents, records.contents)
@@ -345,7 +346,7 @@ fn review(edit records: Records, id: AnchorId) {
 
   var members = load_family(edit records, id)
   spec loaded = members
-  groups = members.regroup()
+  groups = members.split_off_groups()
   proof if is_covered(old records, records) {
     a_loaded_family_is_sound(records.contents, id, loaded)
     families_can_move(records.contents, id, loaded, groups)

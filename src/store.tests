@@ -295,7 +295,7 @@ test "after every step, every row is what was last put there" (steps: List<Step>
   _ = expect_to_agree_with_map(steps, 16)
 }
 
-// Generated lists are mostly too short for a family to be regrouped.
+// Generated lists are mostly too short for a family to be split.
 test "the same holds over a long run" (seed: u8) {
   var rng = random.new(u64(seed))
   steps = List<Step>.filled_by(120, _ => {

@@ -3,6 +3,7 @@
 // That a tree acts as a map is only tested. So a proof keeps `entries`, the map that the trees
 // should be, and `is_faithful` says that every call so far has succeeded and has agreed with it.
 // The claims about rows have that as their condition. Neither is there when the program runs.
+import ./chains { FileUsage }
 import ./store_folder { StoreFolder }
 import ./trees { Entry, Layout, Trees }
 
@@ -42,8 +43,7 @@ pub fn open(take folder: StoreFolder) -> Tables {
 
 pub fn Tables.commit(take self) { (take @trees).commit() }
 
-// The size of the file, and of its free pages.
-pub fn Tables.file_usage(self) -> (Int, Int) { @trees.file_usage() }
+pub fn Tables.file_usage(self) -> FileUsage { @trees.file_usage() }
 
 pub fn Tables.get(edit self, tree: Tree, key: [u8]) -> List<u8>? {
   claim identical(@entries, old @entries)
@@ -138,8 +138,7 @@ pub fn Tables.replace(edit self, packed: Packed) {
   @is_faithful = proof_only(was_faithful and packed.is_faithful)
 }
 
-// With the header, and without the ledger.
-pub fn Tables.page_count(self) -> Size { @trees.page_count() }
+pub fn Tables.pages_before_ledger(self) -> Size { @trees.pages_before_ledger() }
 
 // Fails unless every page is sound, and every tree is in order.
 pub fn Tables.check(edit self) { @trees.check(Tree.all.map(tree => tree.root())) }

@@ -4,9 +4,9 @@ part layout
 
 import bytes { Bytes }
 import leb128
-import ./chains { Chains, page_room }
+import ./chains { Chains, FileUsage, page_room }
 import ./damage { Damaged }
-import ./store_folder { StoreFolder, page_size }
+import ./store_folder { StoreFolder }
 
 pub data Entry { key: List<u8>, value: List<u8> }
 
@@ -72,10 +72,7 @@ pub fn Trees.commit(take self) {
   (take @chains).commit()
 }
 
-// The size of the file, and of its free pages.
-pub fn Trees.file_usage(self) -> (Int, Int) {
-  (@chains.file_size(), @chains.free_pages().size * page_size)
-}
+pub fn Trees.file_usage(self) -> FileUsage { @chains.file_usage() }
 
 fn bad_node(page: Size) -> Damaged { Damaged { problem: "the node at page {page} is malformed" } }
 
@@ -258,7 +255,7 @@ pub fn Trees.check(edit self, roots: [Size]) {
     @check_node(root, "", none, edit pages)
   }
 
-  if pages.sorted() != List<Size>.filled_by(@chains.page_count() - 1, i => i + 1) {
+  if pages.sorted() != List<Size>.filled_by(@chains.pages_before_ledger() - 1, i => i + 1) {
     fail Damaged { problem: "a page is lost, or is used twice" }
   }
 }

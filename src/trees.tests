@@ -66,7 +66,7 @@ test "a tree agrees with a map" (seed: u8) {
 
   trees = reopened(trees)
   expect trees.scan(root, "").is_empty()
-  expect trees.chains.free_pages().size == trees.chains.page_count() - 3
+  expect trees.chains.free_pages().size == trees.chains.pages_before_ledger() - 3
 }
 
 test "keys that come in order fill their pages" {
@@ -74,21 +74,21 @@ test "keys that come in order fill their pages" {
   for n in 0..1000 { trees.put(root, n.zero_pad(8), List.filled(89, 0)) }
 
   // Forty of these entries fit in a page. The header and the two roots take three more.
-  expect reopened(trees).chains.page_count() == 25 + 3
+  expect reopened(trees).chains.pages_before_ledger() == 25 + 3
 }
 
 // Packs the trees, and expects that to keep their entries and to take no more pages.
 fn repacked(take trees: Trees) -> Trees {
   trees = reopened(trees)
   entries = [trees.scan(root, ""), trees.scan(2, "")]
-  used = trees.page_count() - trees.chains.free_pages().size
+  used = trees.pages_before_ledger() - trees.chains.free_pages().size
   trees.replace(trees.packed(2))
   usage = trees.file_usage()
   trees = reopened(trees)
   expect trees.check([root, 2]) succeeds
   expect [trees.scan(root, ""), trees.scan(2, "")] == entries
-  expect trees.page_count() <= used
-  expect usage == (Fs.files["store/pages"].size, 0)
+  expect trees.pages_before_ledger() <= used
+  expect usage == FileUsage { file_bytes: Fs.files["store/pages"].size, free_bytes: 0 }
 
   file = copy Fs.files["store/pages"]
   trees.replace(trees.packed(2))
@@ -124,8 +124,8 @@ test "packing fills the pages of keys that came in no order" {
     trees.put(root, (n * 337 % 1000).zero_pad(8), List.filled(89, 0))
   }
 
-  expect trees.page_count() > 30
-  expect repacked(trees).page_count() == 25 + 3
+  expect trees.pages_before_ledger() > 30
+  expect repacked(trees).pages_before_ledger() == 25 + 3
 }
 
 test "packing leaves no branch with one child, however many leaves there are" {
@@ -151,7 +151,8 @@ test "if full leaves would put a long key in a branch, packing only closes the g
   trees = reopened(trees)
   var refilled = empty_roots(2)
   add_tree(edit refilled, root, trees.scan(root, ""))
-  expect chains.page_count_of(refilled) > trees.page_count() - trees.chains.free_pages().size
+  expect chains.pages_to_hold(refilled)
+    > trees.pages_before_ledger() - trees.chains.free_pages().size
   expect not trees.chains.free_pages().is_empty()
   _ = repacked(trees)
 }
