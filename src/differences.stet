@@ -73,10 +73,6 @@ pub fn apply(anchor: [u8], difference: [u8]) -> List<u8>? {
   row
 }
 
-// Comparing two texts takes as long as the longer one needs, so work that's meant to be in
-// proportion to the other has to allow for this.
-pub fn is_far_longer(text: [u8], other: [u8]) -> Bool { text.size > 16 * other.size + 4096 }
-
 // An anchor that's ready to have many rows compared with it.
 pub type Encoder {
   pub readonly anchor: [u8],

@@ -2,8 +2,9 @@
 import xxh
 import ./damage { Damaged }
 import ./differences { Encoder }
+import ./grouping
 import ./records { Anchor, Key }
-import ./samples { Grouping }
+import ./samples { Clustering }
 
 pub data Dependent { key: Key, difference: List<u8> }
 pub data Family { anchor: Anchor, dependents: List<Dependent> }
@@ -13,9 +14,6 @@ const max_heirs = 32
 
 // How many dependents are tried as new anchors, of a whole family or of one of its clusters.
 const max_founders = 8
-
-// About what a new anchor's record and its listings under its samples take, beyond its text.
-const anchor_overhead = 200
 
 // The bytes that a family takes. The claims use these two, which can't overflow.
 pub spec fn size_of(family: Family) -> Int {
@@ -98,7 +96,7 @@ pub fn rebuild(anchor: Anchor, difference: [u8]) -> List<u8> {
 pub fn Family.edits_between_reviews(self) -> Size {
   @dependents.size / 2 + @dependents.sum(dependent => {
     text = rebuild(@anchor, dependent.difference)
-    if differences.is_far_longer(text, @anchor.text) {
+    if grouping.is_far_longer(text, @anchor.text) {
       2 * text.size / (@anchor.text.size + 1)
     } else {
       0
@@ -152,7 +150,7 @@ fn Family.promoted(self, heir: Size) -> List<Family> {
     if at == heir { continue }
     own_text = rebuild(@anchor, dependent.difference)
     difference = encoder.encode(own_text)
-    if 2 * difference.size <= own_text.size {
+    if grouping.is_worth_storing(difference, own_text) {
       dependents.push(Dependent { key: dependent.key, difference })
     } else {
       loners.push(Family {
@@ -282,7 +280,7 @@ pub fn Family.remedied(self, edited: Key?) -> (List<Family>, Weighing) {
 }
 
 // Returns what would be left of the family if the dependent at `founder` became an anchor, and
-// that anchor's family. A row goes with it if that at least halves its difference.
+// that anchor's family.
 fn Family.split(self, founder: Size) -> (Family, Family) {
   require founder < @dependents.size
   claim if is_sound(self) { succeeds and is_sound(result.0) }
@@ -309,7 +307,7 @@ fn Family.split(self, founder: Size) -> (Family, Family) {
 
     if at == founder { continue }
     difference = encoder.encode(rebuild(@anchor, dependent.difference))
-    if 2 * difference.size <= dependent.difference.size {
+    if grouping.is_worth_moving(difference, dependent.difference) {
       leaving.push(Dependent { key: dependent.key, difference })
     } else {
       staying.push(dependent)
@@ -372,7 +370,7 @@ fn Family.try_founders(edit self) -> List<Family> {
 
     founder = @dependents.find_where(dependent => dependent.key == key) else continue
     (rest, group) = @split(founder)
-    if rest.stored_size() + group.stored_size() + anchor_overhead < @stored_size() {
+    if grouping.is_worth_an_anchor(rest.stored_size() + group.stored_size(), @stored_size()) {
       self = rest
       founded.push(group)
     }
@@ -393,17 +391,17 @@ spec fn is_divided(dependents: [Dependent], clusters: [List<Dependent>]) -> Bool
     }
 }
 
-// Returns the dependents in clusters whose differences are alike. A row that's within an eighth of
-// its anchor has little to gain, so it isn't worth sampling, and is a cluster by itself.
+// Returns the dependents in clusters whose differences are alike. A row that hasn't drifted isn't
+// worth sampling, and is a cluster by itself.
 fn Family.clusters(self) -> List<List<Dependent>> {
   claim is_divided(@dependents, result)
 
-  var grouping = Grouping(), clusters = List<List<Dependent>>()
+  var clustering = Clustering(), clusters = List<List<Dependent>>()
   for done, dependent in @dependents {
     invariant is_divided(@dependents[..done], clusters)
 
-    is_far = 8 * dependent.difference.size > @anchor.text.size
-    at = grouping.place(if is_far { dependent.difference } else { [] })
+    has_drifted = grouping.has_drifted(dependent.difference, @anchor.text)
+    at = clustering.place(if has_drifted { dependent.difference } else { [] })
     if at < clusters.size { clusters[at].push(dependent) } else { clusters.push([dependent]) }
   }
 
@@ -413,8 +411,10 @@ fn Family.clusters(self) -> List<List<Dependent>> {
 // The cluster's differences take more bytes than a new anchor for them would.
 fn could_pay(anchor: Anchor, cluster: [Dependent]) -> Bool {
   cluster.size > 1
-    and cluster.sum(dependent => dependent.difference.size)
-      > rebuild(anchor, cluster[0].difference).size + anchor_overhead
+    and grouping.is_worth_an_anchor(
+      rebuild(anchor, cluster[0].difference).size,
+      cluster.sum(dependent => dependent.difference.size),
+    )
 }
 
 // Gives new anchors to groups of dependents that have drifted away together, where that saves

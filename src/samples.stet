@@ -29,22 +29,22 @@ pub fn of_row(text: [u8]) -> List<Sample> {
 // more room than it does.
 pub fn of_anchor(text: [u8]) -> List<Sample> { of_row(text).first_items(4 + text.size / 64) }
 
-// Sorts texts into numbered groups, without comparing each with all the others.
-pub type Grouping {
-  leaders: List<List<Sample>> = [],       // the samples of each group's first text
-  first_with: Map<Sample, Size> = Map(),  // the first group whose leader has a sample
+// Sorts texts into numbered clusters, without comparing each with all the others.
+pub type Clustering {
+  leaders: List<List<Sample>> = [],       // the samples of each cluster's first text
+  first_with: Map<Sample, Size> = Map(),  // the first cluster whose leader has a sample
 }
 
-pub fn Grouping.new() -> Grouping { Grouping {} }
+pub fn Clustering.new() -> Clustering { Clustering {} }
 
-// Returns the group whose leader has the most of this text's samples, if that's at least half of
-// them. Otherwise the text leads a new group.
-pub fn Grouping.place(edit self, text: [u8]) -> Size {
+// Returns the cluster whose leader has the most of this text's samples, if that's at least half of
+// them. Otherwise the text leads a new cluster.
+pub fn Clustering.place(edit self, text: [u8]) -> Size {
   own = of_row(text)
   met = Set.of(own.filter_map(sample => copy @first_with.get(sample))).keys()
-  scores = met.map(group => (group, own.count(sample => @leaders[group].has(sample))))
-  if scores.max_by(((_, shared)) => shared) is some((group, shared)) and 2 * shared >= own.size {
-    return group
+  scores = met.map(cluster => (cluster, own.count(sample => @leaders[cluster].has(sample))))
+  if scores.max_by(((_, shared)) => shared) is some((cluster, shared)) and 2 * shared >= own.size {
+    return cluster
   }
 
   for sample in own { _ = @first_with.get_or_insert(sample, @leaders.size) }

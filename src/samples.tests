@@ -28,14 +28,14 @@ test "text that's put in front doesn't change the samples of the rest" {
   expect shared_count("new" + text, text) >= 13
 }
 
-test "texts are grouped with the first one that's much like them" {
-  var grouping = Grouping()
+test "texts are clustered with the first one that's much like them" {
+  var clustering = Clustering()
   for variant in 0..3 {
     for product in 0..100 {
-      expect grouping.place("{catalog.prose(product, 200)}; shade {variant}") == product
+      expect clustering.place("{catalog.prose(product, 200)}; shade {variant}") == product
     }
   }
 
   // A text with no samples is like no other.
-  for group in 100..103 { expect grouping.place("short") == group }
+  for cluster in 100..103 { expect clustering.place("short") == cluster }
 }

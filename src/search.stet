@@ -1,5 +1,6 @@
 // Finds an anchor that a text differs little from.
 import ./differences { Encoder }
+import ./grouping
 import ./records { AnchorId, Contents, Records, Row }
 import ./samples
 
@@ -43,22 +44,19 @@ pub fn best_difference(edit records: Records, text: [u8], previous: AnchorId?) -
   var ids = likely_anchors(edit records, text)
   if previous is some(id) { ids.push_unique(id) }
 
-  // The oldest anchor wins unless a later one saves over an eighth. If a few bytes decided, rows
-  // that are alike would scatter among families, and no review would see enough of them to give
-  // them an anchor of their own.
+  // The oldest anchor comes first.
   ids.sort()
-  var best: Row? = none, size_to_beat = text.size / 2 + 1
+  var best: Row? = none
   for id in ids {
-    invariant size_to_beat <= text.size / 2 + 1
     invariant if records.is_faithful() and best is some(row) { fits(records.contents, row, text) }
 
     anchor = records.anchor(id)
 
     // It would take far longer to compare than the row, and every other row might try it too.
-    if differences.is_far_longer(anchor.text, text) { continue }
+    if grouping.is_far_longer(anchor.text, text) { continue }
     difference = Encoder(anchor.text).encode(text)
-    if difference.size < size_to_beat {
-      size_to_beat = difference.size - difference.size / 8
+    if not grouping.is_worth_storing(difference, text) { continue }
+    if best is not some(:difference(_, older)) or grouping.beats_older_anchor(difference, older) {
       best = :difference(id, difference)
     }
   }
