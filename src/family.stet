@@ -90,20 +90,6 @@ pub fn rebuild(anchor: Anchor, difference: [u8]) -> List<u8> {
     else fail Damaged { problem: "a difference doesn't fit its anchor" }
 }
 
-// How many edits the family can have before its next review. That reads every row, so each edit
-// pays a bounded share if it waits for half as many as there are rows. A very long row counts as
-// many.
-pub fn Family.edits_between_reviews(self) -> Size {
-  @dependents.size / 2 + @dependents.sum(dependent => {
-    text = rebuild(@anchor, dependent.difference)
-    if grouping.is_far_longer(text, @anchor.text) {
-      2 * text.size / (@anchor.text.size + 1)
-    } else {
-      0
-    }
-  })
-}
-
 // Returns the same dependents' rows, with the one at `heir` as the anchor of the rest. Its family
 // comes first. A row whose difference would be over half its size is a family of its own.
 fn Family.promoted(self, heir: Size) -> List<Family> {

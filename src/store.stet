@@ -6,6 +6,7 @@ import ./differences
 import ./family { Dependent, Family, Weighing }
 import ./lines { Line }
 import ./records { Anchor, AnchorId, Contents, Key, Records, Row }
+import ./review_timing
 import ./search
 import ./trees { Trees }
 
@@ -93,7 +94,7 @@ pub fn put(edit records: Records, key: Key, text: [u8]) -> Outcome {
 
   // The row is looked up again, since settling may have moved it.
   if records.row(key) is some(:difference(id, difference)) and outcome.weighing is none {
-    count_edit(edit records, id, drift_weight(difference.size, text.size))
+    count_edit(edit records, id, review_timing.arrival_weight(difference, text))
   }
 
   outcome
@@ -280,7 +281,7 @@ fn settle(edit records: Records, left: Left?, edited: Key) -> Outcome {
     return Outcome { weighing: remedy(edit records, id, edited) }
   }
 
-  count_edit(edit records, id, 1)
+  count_edit(edit records, id, review_timing.departure_weight)
   Outcome {}
 }
 
@@ -321,11 +322,6 @@ fn remedy(edit records: Records, id: AnchorId, edited: Key?) -> Weighing {
   weighing
 }
 
-// A row that's far from its anchor counts as several edits, so drift brings a review sooner.
-fn drift_weight(difference_size: Size, row_size: Size) -> Size {
-  1 + 16 * difference_size / (row_size + 1)
-}
-
 // Notes that a dependent has come or gone, and reviews the family if that's due.
 fn count_edit(edit records: Records, id: AnchorId, weight: Size) {
   claim if records.is_faithful() { (old records).is_faithful() }
@@ -333,8 +329,7 @@ fn count_edit(edit records: Records, id: AnchorId, weight: Size) {
     keeps_rows(old records.contents, records.contents, none)
   }
 
-  remaining = records.countdown(id) - weight
-  if remaining > 0 { records.set_countdown(id, remaining) } else { review(edit records, id) }
+  if review_timing.count_down(edit records, id, weight) { review(edit records, id) }
 }
 
 // Picks new anchors for dependents that have drifted, and asks again whether a hidden copy pays.
@@ -353,7 +348,7 @@ fn review(edit records: Records, id: AnchorId) {
   }
 
   move_families(edit records, proof_only(id), groups)
-  records.set_countdown(id, members.edits_between_reviews())
+  review_timing.start_countdown(edit records, id, members)
   if members.anchor.owner is none and not records.remove_anchor_if_unused(id) {
     _ = remedy(edit records, id, none)
   }
@@ -427,7 +422,7 @@ fn move_rows(edit records: Records, from: ProofOnly<AnchorId>, to: Family) {
   }
 
   id = records.add_anchor(to.anchor)
-  records.set_countdown(id, to.edits_between_reviews())
+  review_timing.start_countdown(edit records, id, to)
   if to.anchor.owner is some(key) { records.replace_row(key, :whole(id)) }
   proof the_owner_leaves(before, from, to, id)
   for at, dependent in to.dependents {
