@@ -1,7 +1,8 @@
-// The rules for which rows are stored together, each with its number.
+// The rules for which rows are stored together, and the numbers in them.
 //
 // search.stet uses them to find a row an anchor, remedies.stet when an anchor goes away, and
-// reviews.stet when rows have drifted. When a review is due is in review_timing.stet.
+// reviews.stet when rows have drifted. Each of those has its own limit on how many rows or
+// anchors it tries, and review_timing.stet says when a review is due.
 
 // The half rule: a row is only stored as a difference if that takes at most half its size.
 pub fn is_worth_storing(difference: [u8], text: [u8]) -> Bool { 2 * difference.size <= text.size }

@@ -1,4 +1,4 @@
-// Lays the trees out afresh, with no free pages.
+// Lays the trees out afresh, with no free pages, and puts such a layout in place of the file's.
 part of trees
 
 // The nodes of some trees, encoded, for the chains at pages 1, 2 and so on.

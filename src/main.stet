@@ -1,4 +1,5 @@
-// The command line: rowdiff STORE COMMAND.
+// The command line, which is `rowdiff STORE COMMAND`: what each command calls, what it prints, and
+// the exit code of each failure.
 import cli
 import io
 import system

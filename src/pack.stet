@@ -1,4 +1,5 @@
-// Regroups a store's rows, unless that would take more room, and rewrites it tightly.
+// The work of `pack`, and what it prints. It regroups a store's rows, unless that would take more
+// room, and rewrites the records tightly.
 import ./records { Records }
 import ./report { Report }
 import ./store

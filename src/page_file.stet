@@ -5,7 +5,8 @@
 // journal. That removal is the moment at which the change happens: as long as a journal is there,
 // readers take its pages in place of the file's, and the next writer puts them back.
 //
-// A change that shortens the file takes one more step, which `cut` explains.
+// A change that shortens the file takes one more step, which `cut` explains. This module decides
+// what is written and in what order, and store_folder.stet does the writing.
 import bytes { Bytes }
 import crc
 import io

@@ -1,4 +1,5 @@
-// The records that a store is made of, and the trees that hold them.
+// The records that a store is made of: its rows and anchors, the lists that find them, and each
+// family's countdown. They're read, changed and checked here, and tables.stet holds them.
 part proofs/records
 
 import bytes { Bytes }

@@ -1,4 +1,4 @@
-// How the rows are stored, and what that saves.
+// What `report` and `list` print: how the rows are stored, and what that saves.
 part proofs/report
 
 import ./records { Anchor, AnchorId, Contents, Key, Records, Row, is_list_of }
@@ -50,7 +50,7 @@ pub fn measure(edit records: Records) -> Report {
 
   rows = records.all_rows()
   for at, (_, row) in rows {
-    // Each number is true of the rows so far. All are listed, though the prover could find one.
+    // Each number is true of the rows so far.
     invariant identical(records.contents, held)
     invariant report.whole_rows == rows[..at].sum(pair => Int(pair.1 is :whole(_)))
     invariant report.differences == rows[..at].sum(pair => Int(pair.1 is not :whole(_)))

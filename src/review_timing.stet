@@ -4,8 +4,8 @@ import ./family { Family }
 import ./grouping
 import ./records { AnchorId, Records }
 
-// A review reads every row, so each edit pays a bounded share if it waits for one edit to this many
-// rows.
+// A review reads every row, so it waits for a number of edits that's in proportion to them. Each
+// edit then pays for about this many rows.
 const rows_per_edit = 2
 
 // A dependent that's far longer than its anchor delays a review by this many edits for each

@@ -1,4 +1,5 @@
-// The terms in which the claims on `get`, `put` and `remove` state the store's rules.
+// The terms in which claims state the store's rules: those on reading and changing a row, on an
+// import, on `pack` and on the report.
 part of store
 
 // What a row reads as, or none if it isn't there or can't be read.

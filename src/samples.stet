@@ -1,4 +1,5 @@
 // Picks pieces of a text by their contents, so that similar texts tend to pick the same ones.
+// The search finds anchors by them, and a review finds clusters of rows.
 //
 // Every run of eight bytes is hashed, and the samples are the lowest hashes. They're kept in the
 // file, so a change to how they're picked is a change to its format.

@@ -44,7 +44,7 @@ pub fn best_difference(edit records: Records, text: [u8], previous: AnchorId?) -
   var ids = likely_anchors(edit records, text)
   if previous is some(id) { ids.push_unique(id) }
 
-  // The oldest anchor comes first.
+  // Ids go up, so this puts the oldest anchor first.
   ids.sort()
   var best: Row? = none
   for id in ids {

@@ -1,4 +1,5 @@
-// Reads and changes rows, in terms of the records that hold them.
+// Reads, puts, imports, removes and regroups rows, in terms of the records that hold them. It also
+// stores what a remedy or a review makes of a family.
 part rules, proofs/store
 
 import ./damage { Damaged }

@@ -7,9 +7,9 @@ import ./machine { output_of, with_store }
 import ./stores { put_hub, leave_free_pages }
 
 test "whatever fails as a store is made, it's whole or isn't there" with scenarios {
-  scenarios.run(main.main, autostart: false, () => check_all_or_nothing("s init", reads: [
-    "s check",
-  ]))
+  scenarios.run(main.main, autostart: false, () => {
+    check_all_or_nothing("s init", reads: ["s check"])
+  })
 }
 
 test "whatever fails, a row that grows the file is there or isn't" with scenarios {
